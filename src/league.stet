@@ -1,0 +1,127 @@
+// A league's rules: how many runs count, and when a half-inning or a game is over.
+import json { Json }
+import ./plays { Bases, Diamond, Move }
+
+pub type Innings = Int where 1 <= it <= 99
+pub type Positive = Int where it >= 1
+type BasesText = Text where plays.parse_bases(it) is not none, "must be bases, such as 2 or 12"
+
+// A team that leads by `lead` runs wins, once the other has batted in `after_inning` innings.
+pub data Mercy { lead: Positive, after_inning: Positive }
+
+pub data Rules {
+  innings: Innings,
+  run_cap: Positive? = none,
+  uncapped_from: Positive? = none,
+  mercy: List<Mercy> = [],
+  extra_innings: Size? = none,  // With none, a tied game goes on until someone wins.
+  extra_innings_bases: BasesText = "",
+}
+
+pub Rules is Json
+
+// The away team bats in the top of an inning, and the home team in the bottom.
+pub type Side = away | home
+
+pub fn Side.other(self) -> Side {
+  if self == :away { :home } else { :away }
+}
+
+pub fn Side.half_name(self) -> Str {
+  if self == :away { "top" } else { "bottom" }
+}
+
+pub data HalfInning { inning: Positive, batting: Side }
+
+pub fn HalfInning.next(self) -> HalfInning {
+  HalfInning {
+    inning: if @batting == :home { @inning + 1 } else { @inning },
+    batting: @batting.other(),
+  }
+}
+
+pub data Score { away: Size = 0, home: Size = 0 }
+
+pub fn Score.of(self, side: Side) -> Size {
+  if side == :away { @away } else { @home }
+}
+
+// In this program, a lead is always the home team's, so it's negative if they're behind.
+pub fn Score.lead(self) -> Int { @home - @away }
+
+// A game as it stands before a play. `half_runs` have been counted in this half-inning so far.
+pub data Situation { half: HalfInning, diamond: Diamond, half_runs: Size, score: Score }
+
+// Only an umpire calls a game. The other endings follow from the rules.
+pub type Ending = played_out | walk_off | mercy | called
+
+pub type Next = same_half(Situation) | next_half(Situation) | over(Ending)
+
+pub fn Rules.cap_in(self, inning: Int) -> Positive? {
+  if @uncapped_from is some(first) and inning >= first { none } else { @run_cap }
+}
+
+// Returns how many of `runs` more runs count, in a half-inning that has `half_runs` already.
+pub fn Rules.counted(self, inning: Int, half_runs: Size, runs: Size) -> Size {
+  if @cap_in(inning) is some(cap) { min(runs, max(cap - half_runs, 0)) } else { runs }
+}
+
+fn Rules.is_mercy(self, inning: Int, margin: Int) -> Bool {
+  @mercy.any(rule => inning >= rule.after_inning and margin >= rule.lead)
+}
+
+// Says whether the game ends at once, in the middle of this half-inning.
+fn Rules.ending_during(self, half: HalfInning, lead: Int) -> Ending? {
+  if half.batting == :away { return none }
+  if half.inning >= @innings and lead > 0 { return :walk_off }
+  if @is_mercy(half.inning, lead) { :mercy } else { none }
+}
+
+// Says whether the game ends with this half-inning.
+pub fn Rules.ending_after(self, half: HalfInning, lead: Int) -> Ending? {
+  is_late = half.inning >= @innings
+  if half.batting == :away {
+    if is_late and lead > 0 { return :played_out }
+    return if @is_mercy(half.inning, lead) { :mercy } else { none }
+  }
+
+  if is_late and lead != 0 { return :played_out }
+  if @extra_innings is some(extra) and half.inning - @innings >= extra { return :played_out }
+  if @is_mercy(half.inning, lead.abs()) { :mercy } else { none }
+}
+
+pub fn Rules.opening_diamond(self, inning: Int) -> Diamond {
+  if inning <= @innings { return Diamond { outs: 0, bases: 0 } }
+  bases: Bases = plays.parse_bases(@extra_innings_bases) else panic("its type has checked it")
+  Diamond { outs: 0, bases }
+}
+
+fn Rules.opening(self, half: HalfInning, score: Score) -> Situation {
+  Situation { half, diamond: @opening_diamond(half.inning), half_runs: 0, score }
+}
+
+pub fn Rules.first_pitch(self) -> Situation {
+  @opening(HalfInning { inning: 1, batting: :away }, Score {})
+}
+
+// Returns the score after a play, and what comes next.
+pub fn Rules.after(self, now: Situation, move: Move) -> (Score, Next) {
+  half = now.half
+  runs = @counted(half.inning, now.half_runs, move.runs)
+  half_runs = now.half_runs + runs
+  score = match half.batting {
+    :away => Score { ..now.score, away: now.score.away + runs }
+    :home => Score { ..now.score, home: now.score.home + runs }
+  }
+
+  if @ending_during(half, score.lead()) is some(ending) { return (score, :over(ending)) }
+
+  is_capped = @cap_in(half.inning) is some(cap) and half_runs >= cap
+  if not (is_capped or now.diamond.is_ended_by(move)) {
+    diamond = Diamond { outs: now.diamond.outs + move.outs, bases: move.bases }
+    return (score, :same_half(Situation { half, diamond, half_runs, score }))
+  }
+
+  if @ending_after(half, score.lead()) is some(ending) { return (score, :over(ending)) }
+  (score, :next_half(@opening(half.next(), score)))
+}

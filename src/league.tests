@@ -1,0 +1,80 @@
+const youth = Rules {
+  innings: 6,
+  run_cap: 5,
+  uncapped_from: 6,
+  mercy: [Mercy { lead: 15, after_inning: 3 }, Mercy { lead: 10, after_inning: 4 }],
+  extra_innings: 1,
+  extra_innings_bases: "2",
+}
+
+const grand_slam = Move { outs: 0, bases: 0, runs: 4 }
+const last_out = Move { outs: 1, bases: 0, runs: 0 }
+
+// The bases are loaded, with two out.
+fn loaded(
+  inning: Positive,
+  batting: Side,
+  away: Size,
+  home: Size,
+  half_runs: Size = 0,
+) -> Situation {
+  diamond = Diamond { outs: 2, bases: 7 }
+  Situation {
+    half: HalfInning { inning, batting },
+    diamond,
+    half_runs,
+    score: Score { away, home },
+  }
+}
+
+fn ending(now: Situation, move: Move, rules: Rules = youth) -> Ending? {
+  if rules.after(now, move).1 is :over(how) { how } else { none }
+}
+
+test "the cap ends a half-inning, and runs past it don't count" {
+  (score, next) = youth.after(loaded(2, :away, 3, 0, half_runs: 3), grand_slam)
+  expect score == Score { away: 5, home: 0 }
+  expect next == :next_half(youth.opening(HalfInning { inning: 2, batting: :home }, score))
+}
+
+test "an open inning has no cap" {
+  (score, next) = youth.after(loaded(6, :away, 3, 0, half_runs: 3), grand_slam)
+  expect score.away == 7
+  expect next is :same_half(now) and now.half_runs == 7
+}
+
+test "the home team stops batting, or doesn't bat, once it has won" {
+  expect ending(loaded(6, :away, 3, 4), last_out) == :played_out
+  expect ending(loaded(6, :away, 4, 4), last_out) is none
+  expect ending(loaded(6, :home, 7, 4), grand_slam) == :walk_off
+  expect ending(loaded(6, :home, 8, 4), grand_slam) is none
+  expect ending(loaded(5, :home, 7, 4), grand_slam) is none
+}
+
+test "the mercy rule waits until the trailing team has had its turn" {
+  expect ending(loaded(4, :away, 10, 0), last_out) is none
+  expect ending(loaded(4, :home, 10, 0), last_out) == :mercy
+  expect ending(loaded(4, :home, 9, 0), last_out) is none
+  expect ending(loaded(4, :away, 0, 10), last_out) == :mercy
+  expect ending(loaded(4, :home, 0, 6), grand_slam) == :mercy
+  expect ending(loaded(3, :home, 0, 10), grand_slam) is none
+  expect ending(loaded(3, :home, 0, 11), grand_slam) == :mercy
+}
+
+test "a tied game goes on for as many innings as the league allows" {
+  expect youth.after(loaded(6, :home, 4, 4), last_out).1 is :next_half(now)
+    and now.diamond.bases == 2
+  expect ending(loaded(7, :home, 4, 4), last_out) == :played_out
+  expect ending(loaded(6, :home, 4, 4), last_out, Rules { ..youth, extra_innings: 0 })
+    == :played_out
+  expect ending(loaded(30, :home, 4, 4), last_out, Rules { innings: 6 }) is none
+}
+
+test "a rules file needs only the innings, and can't have a misspelled rule" {
+  expect json.decode_strict<Rules>(`{"innings": 7}`) == Rules { innings: 7 }
+  expect json.decode_strict<Rules>(`{"innings": 7, "cap": 5}`) fails json.Error { .. }
+  expect json.decode_strict<Rules>(`{"innings": 7, "run_cap": 0}`) fails json.Error { .. }
+  expect json.decode_strict<Rules>(`{"innings": 7, "extra_innings_bases": "4"}`) fails json.Error {
+    ..,
+  }
+}
