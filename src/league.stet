@@ -40,6 +40,22 @@ pub fn HalfInning.next(self) -> HalfInning {
   }
 }
 
+pub fn HalfInning.label(self) -> Text { "{@batting.half_name()} of the {ordinal(@inning)}" }
+
+pub fn ordinal(number: Int) -> Text {
+  suffix = match number % 10 {
+    _ if number % 100 / 10 == 1 => "th"
+    1 => "st"
+    2 => "nd"
+    3 => "rd"
+    else => "th"
+  }
+
+  "{number}{suffix}"
+}
+
+expect [1, 2, 3, 4, 11, 13, 21].map(ordinal).join(" ") == "1st 2nd 3rd 4th 11th 13th 21st"
+
 pub data Score { away: Size = 0, home: Size = 0 }
 
 pub fn Score.of(self, side: Side) -> Size {

@@ -1,0 +1,123 @@
+// Replays a scorer's entries under the league's rules, to get a whole game or a reason to refuse
+// it.
+import ./league { Ending, HalfInning, Next, Rules, Score, Side, Situation }
+import ./plays { Bases, Impossibility, Kind, Move, OutsMade, PlayRuns }
+
+// A name is empty if the scorer didn't give it.
+pub data Players { batter: Text = "", runner: Text = "", pitcher: Text = "", fielder: Text = "" }
+
+// A play as a scorer writes it, with the outs and the bases as they were afterward.
+pub data Entry {
+  half: HalfInning,
+  kind: Kind,
+  outs: OutsMade,
+  bases: Bases,
+  runs: PlayRuns,
+  players: Players = Players {},
+}
+
+// `runs` is how many of the move's runs counted, and `score` includes them.
+pub data Play {
+  before: Situation,
+  kind: Kind,
+  move: Move,
+  players: Players,
+  runs: Size,
+  score: Score,
+  next: Next,
+}
+
+pub data Teams { away: Text, home: Text }
+
+pub fn Teams.of(self, side: Side) -> Str {
+  if side == :away { @away } else { @home }
+}
+
+pub type Refusal =
+  | impossible(Impossibility)
+  | wrong_half(expected: HalfInning)
+  | outs_went_down
+  | already_over(Score)
+  | not_started
+  | not_over
+
+pub fn Refusal.message(self) -> Text {
+  match self {
+    :impossible(why) => why.message
+    :wrong_half(expected) => "by the league's rules, the game is in the {expected.label()}"
+    :outs_went_down => "there are fewer outs than before this play"
+    :already_over(score) => "the game was already over, at {score.away}-{score.home}"
+    :not_started => "a game can't be called before its first play"
+    :not_over => "the game isn't over. If it was stopped here, add a row whose play is `called`"
+  }
+}
+
+// A game that's still being read.
+pub type Scorebook { rules: Rules, plays: List<Play>, score: Score, next: Next }
+
+// A game that has ended.
+pub type Game {
+  pub readonly id: Text,
+  pub readonly teams: Teams,
+  pub readonly plays: List<Play>,
+  pub readonly score: Score,
+  pub readonly ending: Ending,
+}
+  claim @plays.size > 0
+
+pub fn Scorebook.new(rules: Rules) -> Scorebook {
+  Scorebook { rules, plays: [], score: Score {}, next: :next_half(rules.first_pitch()) }
+}
+
+fn Scorebook.situation(self) -> Situation {
+  match @next {
+    :same_half(now) | :next_half(now) => now
+    :over(_) => fail Refusal.already_over(@score)
+  }
+}
+
+pub fn Scorebook.add(edit self, entry: Entry) {
+  before = @situation()
+  if entry.half != before.half { fail Refusal.wrong_half(before.half) }
+  outs = OutsMade.of(entry.outs - before.diamond.outs) else fail Refusal.outs_went_down
+  move = Move { outs, bases: entry.bases, runs: entry.runs }
+  if before.diamond.impossibility(entry.kind, move) is some(why) { fail Refusal.impossible(why) }
+
+  (score, next) = @rules.after(before, move)
+  runs = score.of(before.half.batting) - @score.of(before.half.batting)
+  @plays.push(Play { before, kind: entry.kind, move, players: entry.players, runs, score, next })
+  @score = score
+  @next = next
+}
+
+// Ends the game as it stands, as an umpire does for time, rain or darkness.
+pub fn Scorebook.call(edit self) {
+  _ = @situation()
+  if @plays.is_empty() { fail Refusal.not_started }
+  @next = :over(:called)
+}
+
+pub fn Scorebook.finish(take self, id: Str, teams: Teams) -> Game {
+  :over(ending) = @next else fail Refusal.not_over
+  if @plays.is_empty() { fail Refusal.not_started }
+  Game { id, teams, plays: @plays, score: @score, ending }
+}
+
+pub fn Game.last_inning(self) -> Int { @plays[@plays.size - 1].before.half.inning }
+
+// Returns a line such as "Otters 9, Herons 8", with the winner first.
+pub fn Game.final_score(self) -> Text {
+  first: Side = if @score.lead() > 0 { :home } else { :away }
+  second = first.other()
+  "{@teams.of(first)} {@score.of(first)}, {@teams.of(second)} {@score.of(second)}"
+}
+
+pub fn Game.how_it_ended(self) -> Text {
+  inning = league.ordinal(@last_inning())
+  match @ending {
+    :played_out => @last_inning().with_noun("inning", "innings")
+    :walk_off => "walk-off in the {inning}"
+    :mercy => "mercy rule in the {inning}"
+    :called => "called in the {inning}"
+  }
+}
