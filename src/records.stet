@@ -1,0 +1,150 @@
+// Reads play records, which are CSV files with a row for each play.
+import csv
+import unicode
+import ./games { Entry, Game, Players, Refusal, Scorebook, Teams }
+import ./league { HalfInning, Rules, Side }
+import ./plays { Kind, OutsMade, PlayRuns }
+
+const required_columns: List<Text> = [
+  "game", "away", "home", "inning", "half", "play", "outs", "bases", "runs",
+]
+
+pub data File { name: Text, text: Text }
+pub data Problem { file: Text, line: Int, message: Text }
+
+// Has the first problem in each game, so that a scorer can mend them all at once.
+pub data Unreadable { problems: List<Problem> }
+
+pub fn Problem.text(self) -> Text { "{@file}:{@line}: {@message}" }
+
+data BadRow { message: Text }
+
+// A game's rows so far. `file` and `line` say where the latest was.
+type Draft { teams: Teams, book: Scorebook, file: Text, line: Int, is_refused: Bool = false }
+
+// A column that the file lacks reads as blank.
+fn cell(row: csv.Reader, column: Str) -> Text { unicode.words(row.get(column) else "").join(" ") }
+
+fn number(row: csv.Reader, column: Str) -> Int {
+  cell(row, column).parse_digits(10) else fail BadRow { message: "`{column}` must be a number" }
+}
+
+// Accepts "Fielder's choice" as well as "fielders_choice".
+fn play_name(row: csv.Reader) -> Text {
+  cell(row, "play").lower_ascii().replace(" ", "_").replace("'", "").replace("’", "")
+}
+
+fn read_half(row: csv.Reader) -> HalfInning {
+  inning = league.Positive.of(number(row, "inning"))
+    else fail BadRow { message: "`inning` starts at 1" }
+  name = cell(row, "half").lower_ascii()
+  batting = Side.all.first_where(side => side.half_name() == name)
+    else fail BadRow { message: "`half` must be top or bottom" }
+  HalfInning { inning, batting }
+}
+
+fn read_entry(row: csv.Reader) -> Entry {
+  half = read_half(row)
+  kind = Kind.from_name(play_name(row)) else {
+    known = Kind.all.map(each_kind => each_kind.name).join(", ")
+    fail BadRow { message: "`play` must be one of {known}, or called" }
+  }
+
+  outs = OutsMade.of(number(row, "outs")) else fail BadRow { message: "`outs` must be 0 to 3" }
+  runs = PlayRuns.of(number(row, "runs")) else fail BadRow { message: "`runs` must be 0 to 4" }
+  bases = plays.parse_bases(cell(row, "bases"))
+    else fail BadRow { message: "`bases` must be blank, 1, 2, 3, 12, 13, 23 or 123" }
+  players = Players {
+    batter: cell(row, "batter"),
+    runner: cell(row, "runner"),
+    pitcher: cell(row, "pitcher"),
+    fielder: cell(row, "fielder"),
+  }
+
+  Entry { half, kind, outs, bases, runs, players }
+}
+
+fn read_teams(row: csv.Reader) -> Teams {
+  Teams { away: cell(row, "away"), home: cell(row, "home") }
+}
+
+fn Draft.add(edit self, row: csv.Reader) {
+  if cell(row, "game").is_empty() { fail BadRow { message: "`game` is blank" } }
+  if read_teams(row) != @teams {
+    fail BadRow { message: "the teams aren't those of this game's first row" }
+  }
+
+  away = unicode.name_key(@teams.away)
+  home = unicode.name_key(@teams.home)
+  if away.is_empty() or home.is_empty() or away == home {
+    fail BadRow { message: "`away` and `home` must name two different teams" }
+  }
+
+  {
+    if play_name(row) == "called" { @book.call() } else { @book.add(read_entry(row)) }
+  } catch Refusal(why) {
+    fail BadRow { message: why.message() }
+  }
+}
+
+fn read_file(
+  file: File,
+  rules: Rules,
+  edit drafts: Map<Text, Draft>,
+  edit problems: List<Problem>,
+) {
+  var row = csv.named_reader(file.text, ',')
+  row.rename_columns(name => name.trim().lower_ascii())
+  if required_columns.first_where(name => not row.names.has(name)) is some(missing) {
+    fail Problem { file: file.name, line: 1, message: "there's no column named `{missing}`" }
+  }
+
+  while row.next() {
+    if row.row.all(text => text.is_blank()) { continue }
+    edit draft = drafts.get_or_insert_by(cell(row, "game"), () => {
+      Draft { teams: read_teams(row), book: Scorebook(rules), file: file.name, line: row.line }
+    })
+
+    if draft.is_refused { continue }
+    draft.file = file.name
+    draft.line = row.line
+    draft.add(row) catch bad {
+      draft.is_refused = true
+      problems.push(Problem { file: file.name, line: row.line, message: bad.message })
+    }
+  }
+}
+
+// Returns every game, in the order of their first rows, or fails if any of them can't be right.
+pub fn read(files: [File], rules: Rules) -> List<Game> {
+  var drafts = Map<Text, Draft>(), problems = List<Problem>()
+  for file in files {
+    read_file(file, rules, edit drafts, edit problems) catch e {
+      problems.push(match e {
+        Problem(problem) => problem
+        csv.ParseError(bad) => Problem {
+          file: file.name,
+          line: bad.line,
+          message: "{bad.kind.message()}",
+        }
+      })
+
+      // The rest of this file is unknown, so a game that looks unfinished may not be.
+      fail Unreadable { problems }
+    }
+  }
+
+  var season = List<Game>()
+  for id, draft in take drafts {
+    if draft.is_refused { continue }
+    game = (take draft.book).finish(id, draft.teams) catch why {
+      problems.push(Problem { file: draft.file, line: draft.line, message: why.message() })
+      continue
+    }
+
+    season.push(game)
+  }
+
+  if not problems.is_empty() { fail Unreadable { problems } }
+  season
+}

@@ -1,0 +1,74 @@
+const one_inning = Rules { innings: 1 }
+const header = "game,away,home,inning,half,play,outs,bases,runs,batter\n"
+
+const walk_off = """
+  g1,Otters,Herons,1,top,strikeout,1,,0,Ana
+  g1,Otters,Herons,1,top,walk,1,1,0,Bo
+  g1,Otters,Herons,1,top,groundout,3,,0,Cy
+  g1,Otters,Herons,1,bottom,home_run,0,,1,"Dee, Jr."
+
+  """
+
+fn read_text(text: Str) -> List<Game> { read([File { name: "a.csv", text }], one_inning) }
+
+fn problems(text: Str) -> List<Text> {
+  _ = read_text(text) catch e { return e.problems.map(problem => problem.text()) }
+  []
+}
+
+test "a game is read with its players" {
+  [game] = read_text(header + walk_off) else panic("there's one game")
+  expect game.final_score() == "Herons 1, Otters 0"
+  expect game.plays[3].players == Players { batter: "Dee, Jr." }
+  expect game.plays[2].move.outs == 2
+}
+
+test "a spreadsheet's capitals, spaces, line endings and empty rows are accepted" {
+  text = "\u{feff}Game, Away,Home,Inning,Half,Play,Outs,Bases,Runs,Notes\r\n"
+    + "g1,Otters,Herons,1,Top, Home run ,0,0,1,wow\r\n,,,,,,,,,\r\ng1,Otters,Herons,,,Called,,,,rain\r\n"
+  expect read_text(text)[0].final_score() == "Otters 1, Herons 0"
+}
+
+test "each bad cell is named, with its line" {
+  (good, bad, message) = each(
+    ("1,top,walk", "0,top,walk", "`inning` starts at 1"),
+    ("1,top,walk", "99999999999999999999,top,walk", "`inning` must be a number"),
+    ("1,top,walk", "2,top,walk", "by the league's rules, the game is in the top of the 1st"),
+    ("top,walk", "middle,walk", "`half` must be top or bottom"),
+    ("walk,1,1,0", "walk,4,1,0", "`outs` must be 0 to 3"),
+    ("walk,1,1,0", "walk,1,4,0", "`bases` must be blank, 1, 2, 3, 12, 13, 23 or 123"),
+    ("walk,1,1,0", "walk,1,1,5", "`runs` must be 0 to 4"),
+    ("walk,1,1,0", "walk,1,1,-1", "`runs` must be a number"),
+    ("walk,1,1,0", "walk,1,,0", "a player in this play isn't out, on base or home"),
+    ("Herons,1,top,walk", "Hawks,1,top,walk", "the teams aren't those of this game's first row"),
+  )
+
+  expect problems(header + walk_off.replace(good, bad)) == ["a.csv:3: {message}"]
+}
+
+test "an unknown play gets the list of known ones" {
+  expect problems(header + walk_off.replace("walk", "stroll"))[0].contains("one of single, double,")
+}
+
+test "the first problem of every game is reported" {
+  unfinished = "g2,Otters,Herons,1,top,walk,0,1,0,Ana\n"
+  alone = "g3,Otters,otters,1,top,walk,0,1,0,Ana\n"
+  expect problems(header + walk_off + walk_off + unfinished + alone) == [
+    "a.csv:6: the game was already over, at 0-1",
+    "a.csv:11: `away` and `home` must name two different teams",
+    "a.csv:10: the game isn't over. If it was stopped here, add a row whose play is `called`",
+  ]
+}
+
+test "a file that isn't a table of plays is refused" {
+  expect problems("game,away\n") == ["a.csv:1: there's no column named `home`"]
+  expect problems("") == ["a.csv:1: there's no column named `game`"]
+  expect problems(header + "g1,Otters\n")[0].starts_with("a.csv:2: ")
+}
+
+test "damaged records are read or refused, and never panic" (position: u16, new_byte: u8?) {
+  var input = copy (header + walk_off).bytes
+  index = Int(position) % input.size
+  if new_byte is some(byte) { input[index] = byte } else { input.truncate(index) }
+  _ = problems(input.utf8_lossy())
+}
