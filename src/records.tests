@@ -1,3 +1,5 @@
+import ./sandlot
+
 const one_inning = Rules { innings: 1 }
 const header = "game,away,home,inning,half,play,outs,bases,runs,batter\n"
 
@@ -71,4 +73,12 @@ test "damaged records are read or refused, and never panic" (position: u16, new_
   index = Int(position) % input.size
   if new_byte is some(byte) { input[index] = byte } else { input.truncate(index) }
   _ = problems(input.utf8_lossy())
+}
+
+// A game that's read without a problem has ended each half-inning just where the other umpire did.
+test "games end as an independent umpire ends them" (seed: u64, small: sandlot.SmallRules) {
+  rules = small.rules()
+  made = sandlot.season(seed, 4, rules, sandlot.Style { time_limit: 0.2 })
+  season = read([File { name: "made.csv", text: made.csv }], rules)
+  expect season.map(game => (Int(game.score.away), Int(game.score.home))) == made.finals
 }
