@@ -75,6 +75,11 @@ pub fn parse_bases(text: Str) -> Bases? {
   }
 }
 
+// Lists the diamonds so that a play which scores no run always leads to a later one.
+pub fn all_diamonds() -> List<Diamond> {
+  List.filled_by(24, index => Diamond { outs: index / 8, bases: index % 8 })
+}
+
 pub fn Diamond.is_ended_by(self, move: Move) -> Bool { @outs + move.outs >= 3 }
 
 // Says why a play of this kind can't have made this move, or returns none if it can.

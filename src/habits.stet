@@ -1,0 +1,89 @@
+// Learns what happens next in this league, from each arrangement of outs and runners.
+//
+// A situation's own plays are mixed with some borrowed ones, so its own count for more as there
+// come to be more of them. It borrows from the same runners with other outs. Those plays are mixed
+// in the same way with the kinds of play made with other runners on, and those with a rough guess.
+import ./games { Game }
+import ./plays { Diamond, Kind, Move }
+import ./textbook
+
+// A situation that has been seen this many times relies half on its own plays.
+const borrowed_plays = 40.0
+
+// How often each move is made.
+pub type Weights = Map<Move, F64>
+
+pub type Habits { chances: Map<Diamond, Weights> }
+
+data Sighting { diamond: Diamond, kind: Kind, move: Move }
+
+// Returns the chance of each next move. They add up to 1.
+pub fn Habits.next_moves(self, diamond: Diamond) -> read Weights {
+  @chances.get(diamond) else panic("every diamond has been learned")
+}
+
+// Adds a move that was made in some other situation.
+fn add_borrowed(edit weights: Weights, diamond: Diamond, move: Move, count: Int) {
+  // If it would be the third out here, the runs that came with it usually wouldn't count.
+  fitted = if diamond.is_ended_by(move) {
+    Move { outs: 3 - diamond.outs, bases: 0, runs: 0 }
+  } else {
+    move
+  }
+
+  weights.get_or_insert(fitted, 0.0) += F64(count)
+}
+
+fn add_textbook(edit weights: Weights, diamond: Diamond, kind: Kind, count: Int) {
+  if textbook.move(kind, diamond.bases) is some(move) {
+    add_borrowed(edit weights, diamond, move, count)
+  }
+}
+
+fn shares(take weights: Weights) -> Weights {
+  total = weights.values().sum()
+  for _, edit weight in weights { weight /= total }
+  weights
+}
+
+fn mix(take counts: Weights, borrowed: Weights) -> Weights {
+  for move, chance in borrowed { counts.get_or_insert(move, 0.0) += chance * borrowed_plays }
+  shares(counts)
+}
+
+fn learn_diamond(diamond: Diamond, sightings: Map<Sighting, Int>) -> Weights {
+  var own = Weights(), other_outs = Weights(), other_runners = Weights(), guess = Weights()
+  for seen, count in sightings {
+    if seen.diamond == diamond {
+      own.get_or_insert(seen.move, 0.0) += F64(count)
+    } else if seen.diamond.bases != diamond.bases {
+      // Plays with the bases empty would make steals and wild pitches look rarer than they are.
+      if seen.diamond.bases != 0 { add_textbook(edit other_runners, diamond, seen.kind, count) }
+    } else if seen.diamond.is_ended_by(seen.move) and not diamond.is_ended_by(seen.move) {
+      // A third out doesn't show where the runners would have gone.
+      add_textbook(edit other_outs, diamond, seen.kind, count)
+    } else {
+      add_borrowed(edit other_outs, diamond, seen.move, count)
+    }
+  }
+
+  for (kind, count) in textbook.typical_plays { add_textbook(edit guess, diamond, kind, count) }
+  mix(own, mix(other_outs, mix(other_runners, shares(guess))))
+}
+
+pub fn learn(season: [Game]) -> Habits {
+  var sightings = Map<Sighting, Int>()
+  for game in season {
+    for play in game.plays {
+      sightings.increment(Sighting {
+        diamond: play.before.diamond,
+        kind: play.kind,
+        move: play.move,
+      })
+    }
+  }
+
+  Habits {
+    chances: Map.of(plays.all_diamonds(), diamond => (diamond, learn_diamond(diamond, sightings))),
+  }
+}

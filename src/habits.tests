@@ -1,0 +1,50 @@
+import ./records
+import ./sandlot
+
+const loaded = Diamond { outs: 1, bases: 7 }
+const grand_slam = Move { outs: 0, bases: 0, runs: 4 }
+const forced_run = Move { outs: 0, bases: 7, runs: 1 }
+
+// Returns the chance of `move` with one out and the bases loaded, after these sightings.
+fn chance_after(seen: List<(Diamond, Kind, Move, Int)>, move: Move) -> F64 {
+  sightings =
+    Map.of(seen, ((diamond, kind, made, count)) => (Sighting { diamond, kind, move: made }, count))
+  learn_diamond(loaded, sightings).get(move) else 0.0
+}
+
+test "one fluke barely moves a situation, and a thousand sightings decide it" {
+  unseen = chance_after([], grand_slam)
+  expect unseen < chance_after([(loaded, :home_run, grand_slam, 1)], grand_slam) < unseen + 0.025
+  expect chance_after([(loaded, :home_run, grand_slam, 1000)], grand_slam) > 0.95
+}
+
+test "an unseen situation borrows from the same runners before it borrows from others" {
+  one_on = Diamond { outs: 0, bases: 1 }
+  walks = (one_on, Kind.walk, Move { outs: 0, bases: 3, runs: 0 }, 1000)
+  slams = (Diamond { outs: 2, bases: 7 }, Kind.home_run, grand_slam, 1000)
+  expect chance_after([walks], forced_run) > 0.95
+  expect chance_after([walks, slams], grand_slam) > 0.95
+}
+
+test "a borrowed third out scores no run, and doesn't clear the bases with fewer outs" {
+  double_play =
+    (Diamond { outs: 0, bases: 7 }, Kind.groundout, Move { outs: 2, bases: 4, runs: 1 }, 1000)
+  expect chance_after([double_play], Move { outs: 2, bases: 0, runs: 0 }) > 0.95
+
+  last_out =
+    (Diamond { outs: 2, bases: 7 }, Kind.strikeout, Move { outs: 1, bases: 0, runs: 0 }, 1000)
+  expect chance_after([last_out], Move { outs: 1, bases: 7, runs: 0 }) > 0.95
+}
+
+test "every situation gets possible moves whose chances add up to 1" (seed: u64, games: u8) {
+  text = sandlot.season(seed, games % 4).csv
+  habits = learn(records.read([records.File { name: "made.csv", text }], sandlot.youth_rules))
+  for diamond in plays.all_diamonds() {
+    moves = habits.next_moves(diamond)
+    expect (moves.values().sum() - 1.0).abs() < 1e-12
+    for move, chance in moves {
+      expect chance > 0.0
+      expect Kind.all.any(kind => diamond.impossibility(kind, move) is none)
+    }
+  }
+}
