@@ -1,4 +1,3 @@
-import ./records
 import ./sandlot
 
 const loaded = Diamond { outs: 1, bases: 7 }
@@ -37,8 +36,7 @@ test "a borrowed third out scores no run, and doesn't clear the bases with fewer
 }
 
 test "every situation gets possible moves whose chances add up to 1" (seed: u64, games: u8) {
-  text = sandlot.season(seed, games % 4).csv
-  habits = learn(records.read([records.File { name: "made.csv", text }], sandlot.youth_rules))
+  habits = learn(sandlot.played(seed, games % 4))
   for diamond in plays.all_diamonds() {
     moves = habits.next_moves(diamond)
     expect (moves.values().sum() - 1.0).abs() < 1e-12

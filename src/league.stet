@@ -134,7 +134,7 @@ pub fn Rules.after(self, now: Situation, move: Move) -> (Score, Next) {
 
   is_capped = @cap_in(half.inning) is some(cap) and half_runs >= cap
   if not (is_capped or now.diamond.is_ended_by(move)) {
-    diamond = Diamond { outs: now.diamond.outs + move.outs, bases: move.bases }
+    diamond = now.diamond.after(move)
     return (score, :same_half(Situation { half, diamond, half_runs, score }))
   }
 

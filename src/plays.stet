@@ -82,6 +82,12 @@ pub fn all_diamonds() -> List<Diamond> {
 
 pub fn Diamond.is_ended_by(self, move: Move) -> Bool { @outs + move.outs >= 3 }
 
+pub fn Diamond.after(self, move: Move) -> Diamond {
+  require not @is_ended_by(move)
+
+  Diamond { outs: @outs + move.outs, bases: move.bases }
+}
+
 // Says why a play of this kind can't have made this move, or returns none if it can.
 pub fn Diamond.impossibility(self, kind: Kind, move: Move) -> Impossibility? {
   // Nobody scores who wasn't batting or on base.

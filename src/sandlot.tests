@@ -1,7 +1,9 @@
 // Plays made-up youth games for the tests. It umpires them itself, and calls none of the program's
 // rules, so that the two can be compared.
 import random
+import ./games { Game }
 import ./league { Rules }
+import ./records
 
 pub const youth_rules = Rules {
   innings: 6,
@@ -178,13 +180,13 @@ fn Match.play(edit self, edit rng: random.Rng, rules: Rules, style: Style) {
 
 pub fn season(
   seed: u64,
-  games: Int,
+  count: Int,
   rules: Rules = youth_rules,
   style: Style = Style {},
 ) -> Season {
   var rng = random.new(seed), finals = List<(Int, Int)>()
   var csv = "game,away,home,inning,half,play,outs,bases,runs,batter,runner,pitcher,fielder\n"
-  for number in 0..games {
+  for number in 0..count {
     clubs = [Club.all[number % 4], Club.all[(number + 1 + number / 4 % 3) % 4]]
     var game = Match { id: "{number + 1}", clubs }
     game.play(edit rng, rules, style)
@@ -193,6 +195,19 @@ pub fn season(
   }
 
   Season { csv, finals }
+}
+
+// Returns a made-up season as the program reads it.
+pub fn played(
+  seed: u64,
+  count: Int,
+  rules: Rules = youth_rules,
+  style: Style = Style {},
+) -> List<Game> {
+  records.read(
+    [records.File { name: "made.csv", text: season(seed, count, rules, style).csv }],
+    rules,
+  )
 }
 
 type Few = Int where 1 <= it <= 6

@@ -1,0 +1,113 @@
+import ./games { Game }
+import ./league { Score }
+import ./sandlot { youth_rules }
+
+fn odds_for(season: [Game], rules: Rules = youth_rules) -> Odds {
+  Odds(rules, habits.learn(season))
+}
+
+fn opening_at(inning: league.Positive, batting: Side, away: Size, home: Size) -> Situation {
+  diamond = Diamond { outs: 0, bases: 0 }
+  Situation {
+    half: HalfInning { inning, batting },
+    diamond,
+    half_runs: 0,
+    score: Score { away, home },
+  }
+}
+
+// The slow model follows every play forward, as a game is replayed, and shares none of the tables
+// or shortcuts. It stops following a game that's far longer than any that's likely.
+fn slow_chance(
+  now: Situation,
+  rules: Rules,
+  learned: Habits,
+  edit known: Map<Situation, F64>,
+) -> F64 {
+  if known.get(now) is some(chance) { return chance }
+  if now.half_runs > 40 or now.half.inning > rules.innings + 25 { return 0.5 }
+
+  var total = 0.0
+  for move, chance in learned.next_moves(now.diamond) {
+    (score, next) = rules.after(now, move)
+    total += chance * match next {
+      :over(_) => F64(1 + (score.home - score.away).sign()) / 2.0
+      :same_half(later) | :next_half(later) => {
+        // Only the difference in runs matters, and leaving out the rest saves work.
+        common = min(score.away, score.home)
+        reduced = Score { away: score.away - common, home: score.home - common }
+        slow_chance(Situation { ..later, score: reduced }, rules, learned, edit known)
+      }
+    }
+  }
+
+  known[now] = total
+  total
+}
+
+test "the chances match a model that follows every play forward" {
+  rules = each(
+    Rules { innings: 1, extra_innings: 0 },
+    Rules { innings: 3, run_cap: 3 },
+    Rules { innings: 2, run_cap: 2, uncapped_from: 3, extra_innings: 1, extra_innings_bases: "2" },
+    Rules {
+      innings: 4,
+      run_cap: 4,
+      mercy: [league.Mercy { lead: 3, after_inning: 2 }],
+      extra_innings: 0,
+    },
+  )
+
+  season = sandlot.played(7, 12, rules)
+  learned = habits.learn(season)
+  odds = Odds(rules, learned)
+  var known = Map<Situation, F64>()
+  for play in season.flat_map(game => game.plays) {
+    expect (
+      F64(odds.at(play.before)) - slow_chance(play.before, rules, learned, edit known) * 1e6
+    ).abs() < 1.0
+  }
+}
+
+test "a game starts even, and a bigger lead never hurts" (seed: u64, small: sandlot.SmallRules) {
+  rules = small.rules()
+  odds = odds_for(sandlot.played(seed, 2, rules), rules)
+  expect odds.at(rules.first_pitch()) == certain / 2
+  for inning in 1..=rules.innings {
+    expect List.filled_by(25, home => odds.at(opening_at(inning, :away, 12, home))).is_sorted()
+  }
+}
+
+test "a deficit beyond the cap is hopeless, unless the last inning is open" {
+  season = sandlot.played(1, 10)
+  capped = odds_for(season, Rules { ..youth_rules, uncapped_from: none })
+  expect capped.at(opening_at(6, :home, 6, 0)) == 0
+  expect capped.at(opening_at(6, :home, 5, 0)) > 0
+  expect odds_for(season).at(opening_at(6, :home, 6, 0)) > 0
+  expect capped.at(opening_at(1, :home, 100_000, 0)) == 0
+}
+
+test "a league with more walks has more comebacks" {
+  tidy = odds_for(sandlot.played(1, 20, style: sandlot.Style { walks: 0.05 }))
+  wild = odds_for(sandlot.played(1, 20, style: sandlot.Style { walks: 0.4 }))
+  three_down = opening_at(6, :home, 3, 0)
+  expect wild.at(three_down) > 2 * tidy.at(three_down)
+}
+
+test "teams win other games about as often as the chances say" {
+  set_time_limit(120s)
+  odds = odds_for(sandlot.played(1, 100))
+
+  // For each fifth of the scale, this has the total error and the number of plays.
+  var fifths = List.filled(5, (0, 0))
+  for game in sandlot.played(2, 2000) {
+    earned = (1 + game.score.lead().sign()) * certain / 2
+    for play in game.plays {
+      chance = odds.at(play.before)
+      edit fifth = fifths[chance * 5 / (certain + 1)]
+      fifth = (fifth.0 + earned - chance, fifth.1 + 1)
+    }
+  }
+
+  for (error, count) in fifths { expect (error / count).abs() < certain * 3 / 100 }
+}
