@@ -1,5 +1,6 @@
 // Replays a scorer's entries under the league's rules, to get a whole game or a reason to refuse
 // it.
+import unicode
 import ./league { Ending, HalfInning, Next, Rules, Score, Side, Situation }
 import ./plays { Bases, Impossibility, Kind, Move, OutsMade, PlayRuns }
 
@@ -31,6 +32,10 @@ pub data Teams { away: Text, home: Text }
 
 pub fn Teams.of(self, side: Side) -> Str {
   if side == :away { @away } else { @home }
+}
+
+pub fn Teams.side_of(self, name: Str) -> Side? {
+  Side.all.first_where(side => unicode.name_key(@of(side)) == unicode.name_key(name))
 }
 
 pub type Refusal =
@@ -103,7 +108,7 @@ pub fn Scorebook.finish(take self, id: Str, teams: Teams) -> Game {
   Game { id, teams, plays: @plays, score: @score, ending }
 }
 
-pub fn Game.last_inning(self) -> Int { @plays[@plays.size - 1].before.half.inning }
+pub fn Game.last_half(self) -> HalfInning { @plays[@plays.size - 1].before.half }
 
 // Returns a line such as "Otters 9, Herons 8", with the winner first.
 pub fn Game.final_score(self) -> Text {
@@ -113,9 +118,9 @@ pub fn Game.final_score(self) -> Text {
 }
 
 pub fn Game.how_it_ended(self) -> Text {
-  inning = league.ordinal(@last_inning())
+  inning = league.ordinal(@last_half().inning)
   match @ending {
-    :played_out => @last_inning().with_noun("inning", "innings")
+    :played_out => @last_half().inning.with_noun("inning", "innings")
     :walk_off => "walk-off in the {inning}"
     :mercy => "mercy rule in the {inning}"
     :called => "called in the {inning}"

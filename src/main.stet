@@ -4,8 +4,11 @@ import io
 import json
 import system
 import ./games { Game }
-import ./league { Rules }
+import ./habits
+import ./league { Rules, Side }
+import ./odds { Odds }
 import ./records
+import ./story { Step }
 import ./tables
 
 // Shows a team's chance of winning after every play, by its own league's habits and rules.
@@ -15,11 +18,18 @@ data Options {
 }
 
 type Command =
-  | games(records: Files)  // list the games in the play records
+  | games(records: Files)          // list the games in the play records
+  | plays(records: Files, Choice)  // print a team's chance after every play of one game
+
+data Choice {
+  game: Text,   // the game, as the records name it
+  team: Text?,  // whose chance to show, if not the home team's
+}
 
 type Files = List<cli.File> where it.size > 0
 
 Options is cli.Cli { rules as "-r --rules FILE", command as "COMMAND" }
+Choice is cli.Cli { game as "-g --game ID", team as "-t --team NAME" }
 
 // Something that the user named isn't what it has to be.
 data BadInput { message: Text }
@@ -34,10 +44,25 @@ fn read_season(files: [cli.File], rules: Rules) -> List<Game> {
   records.read(texts, rules)
 }
 
+// Learns from the whole season, and returns the chosen team's line in the chosen game.
+fn follow(season: [Game], rules: Rules, id: Str, team: Str?) -> (Game, Side, List<Step>) {
+  game = season.first_where(each_game => each_game.id == id)
+    else fail BadInput { message: "there's no game `{id}`. `swing games` lists them" }
+  side = game.teams.side_of(team else game.teams.home) else fail BadInput {
+    message: "--team must be {game.teams.away} or {game.teams.home} in this game",
+  }
+
+  (game, side, story.line(game, Odds(rules, habits.learn(season)), side))
+}
+
 fn run(options: Options) {
   rules = read_rules(options.rules)
   match options.command {
     :games(files) => io.with_stdout(add => add(tables.of_games(read_season(files, rules))))
+    :plays(files, choice) => {
+      (game, side, steps) = follow(read_season(files, rules), rules, choice.game, choice.team)
+      io.with_stdout(add => add(tables.of_steps(game, side, steps)))
+    }
   }
 }
 

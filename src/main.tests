@@ -32,6 +32,28 @@ test "games lists each game with its result" with scenarios {
   })
 }
 
+test "plays prints the chosen team's chance after every play" with scenarios {
+  with_tool(() => {
+    expect run_command("plays -r league.json plays.csv --game g1 --team otters").stdout == """
+      Inning    Play       Outs  Bases  Otters  Herons  Otters win
+      top 1     strikeout     1              0       0         40%
+      top 1     error         1      1       0       0         46%
+      top 1     groundout     3              0       0         28%
+      bottom 1  home run      0              0       1          0%
+
+      Herons 1, Otters 0 (walk-off in the 1st)
+
+      """
+    expect run_command("plays -r league.json plays.csv --game g2").stdout.ends_with(
+      "(game called)                    0       0         50%\n\nHerons 0, Otters 0 (called in the 1st)\n"
+    )
+    expect run_command("plays -r league.json plays.csv --game g3")
+      == refused(2, "there's no game `g3`. `swing games` lists them")
+    expect run_command("plays -r league.json plays.csv --game g1 --team Foxes")
+      == refused(2, "--team must be Otters or Herons in this game")
+  })
+}
+
 test "a wrong record exits with 1, and a wrong file with 2" with scenarios {
   with_tool(() => {
     write_file("wrong.csv", two_games.replace("error,1,1,0", "error,1,1,1"))

@@ -75,6 +75,8 @@ pub fn parse_bases(text: Str) -> Bases? {
   }
 }
 
+pub fn bases_text(bases: Bases) -> Str { ["", "1", "2", "12", "3", "13", "23", "123"][bases] }
+
 // Lists the diamonds so that a play which scores no run always leads to a later one.
 pub fn all_diamonds() -> List<Diamond> {
   List.filled_by(24, index => Diamond { outs: index / 8, bases: index % 8 })

@@ -35,4 +35,5 @@ test "each impossible play gets its own reason" {
 test "bases are written in order, each once" {
   expect parse_bases(each("21", "11", "4", "1-3")) is none
   expect runners(bases("13")) == 2
+  for set in 0..8 { expect parse_bases(bases_text(set)) == set }
 }

@@ -1,0 +1,35 @@
+import ./habits
+import ./sandlot
+
+test "both teams' lines run unbroken from even to the result" (
+  seed: u64,
+  small: sandlot.SmallRules,
+) {
+  rules = small.rules()
+  style = sandlot.Style { time_limit: 0.3 }
+  season = sandlot.played(seed, 3, rules, style)
+  league_odds = Odds(rules, habits.learn(season))
+  for number, (away_runs, home_runs) in sandlot.season(seed, 3, rules, style).finals {
+    away = line(season[number], league_odds, :away)
+    home = line(season[number], league_odds, :home)
+    var reached = 500_000
+    for index, step in home {
+      expect step.before == reached
+      expect step.after + away[index].after == 1_000_000
+      expect step.ends_game() == (index == home.size - 1)
+      reached = step.after
+    }
+
+    expect reached
+      == if home_runs > away_runs { 1_000_000 } else if home_runs < away_runs { 0 } else { 500_000 }
+  }
+}
+
+test "a game that's still going is never shown as decided" {
+  expect [0, 5000, 5001, 125_000, 875_000, 995_000, certain]
+      .map(chance => percent(chance))
+      .join(" ")
+    == "<1% <1% 1% 12% 88% >99% >99%"
+  expect percent(0, is_final: true) == "0%"
+  expect percent(certain, is_final: true) == "100%"
+}
