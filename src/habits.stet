@@ -10,16 +10,35 @@ import ./textbook
 // A situation that has been seen this many times relies half on its own plays.
 const borrowed_plays = 40.0
 
+// This many games that went on are added to each inning's, so one rainy day doesn't make a habit.
+const borrowed_games = 5
+
 // How often each move is made.
 pub type Weights = Map<Move, F64>
 
-pub type Habits { chances: Map<Diamond, Weights> }
+pub type Habits { chances: Map<Diamond, Weights>, call_chances: Map<Int, F64> }
 
 data Sighting { diamond: Diamond, kind: Kind, move: Move }
 
 // Returns the chance of each next move. They add up to 1.
 pub fn Habits.next_moves(self, diamond: Diamond) -> read Weights {
   @chances.get(diamond) else panic("every diamond has been learned")
+}
+
+// Returns the chance that a game which the rules would continue is called after this inning.
+pub fn Habits.call_chance(self, inning: Int) -> F64 { @call_chances.get(inning) else 0.0 }
+
+// A game that's called during an inning counts as called after it.
+fn learn_calls(season: [Game]) -> Map<Int, F64> {
+  var calls = Map<Int, Int>()
+  for game in season {
+    if game.ending == :called { calls.increment(game.last_half().inning) }
+  }
+
+  Map.of_pairs(calls.map((inning, called) => {
+    went_on = season.count(game => game.last_half().inning > inning) + borrowed_games
+    (inning, F64(called) / F64(called + went_on))
+  }))
 }
 
 // Adds a move that was made in some other situation.
@@ -83,7 +102,6 @@ pub fn learn(season: [Game]) -> Habits {
     }
   }
 
-  Habits {
-    chances: Map.of(plays.all_diamonds(), diamond => (diamond, learn_diamond(diamond, sightings))),
-  }
+  chances = Map.of(plays.all_diamonds(), diamond => (diamond, learn_diamond(diamond, sightings)))
+  Habits { chances, call_chances: learn_calls(season) }
 }

@@ -46,3 +46,13 @@ test "every situation gets possible moves whose chances add up to 1" (seed: u64,
     }
   }
 }
+
+test "a time limit is learned from the games that were called" {
+  habits = learn(sandlot.played(1, 400, style: sandlot.Style { time_limit: 0.4 }))
+  expect habits.call_chance(3) == 0.0
+  expect 0.33 < habits.call_chance(4) < 0.47
+
+  // The only game is called after the 4th.
+  expect learn(sandlot.played(1, 1, style: sandlot.Style { time_limit: 1.0 })).call_chance(4)
+    == 1.0 / 6.0
+}

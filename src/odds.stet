@@ -1,6 +1,6 @@
 // Works backward from the last inning, to find the home team's chance from any situation.
 import ./habits { Habits }
-import ./league { HalfInning, Rules, Side, Situation }
+import ./league { HalfInning, Rules, Score, Side, Situation }
 import ./plays { Diamond }
 import ./rallies { Rallies }
 
@@ -10,11 +10,17 @@ pub type Chance = Int where 0 <= it <= certain
 
 // `openings` has the chance at the start of each scheduled half-inning, for each lead from -reach
 // to reach. No team can come back from more than that.
-pub type Odds { rules: Rules, rallies: Rallies, reach: Int, openings: Map<HalfInning, List<F64>> }
+pub type Odds {
+  rules: Rules,
+  habits: Habits,
+  rallies: Rallies,
+  reach: Int,
+  openings: Map<HalfInning, List<F64>>,
+}
 
 pub fn Odds.new(rules: Rules, habits: Habits) -> Odds {
   reach = rules.innings * rallies.longest
-  var odds = Odds { rules, rallies: Rallies(habits), reach, openings: Map() }
+  var odds = Odds { rules, habits, rallies: Rallies(habits), reach, openings: Map() }
   for inning in reverse 1..=rules.innings {
     for batting in reverse Side.all {
       half = HalfInning { inning, batting }
@@ -52,9 +58,12 @@ fn Odds.during(self, half: HalfInning, diamond: Diamond, half_runs: Size, lead: 
 fn Odds.after(self, half: HalfInning, lead: Int) -> F64 {
   if @rules.ending_after(half, lead) is not none { return worth_of_final(lead) }
 
+  if half.batting == :away { return @opening(half.next(), lead) }
+
   // The teams have the same habits, so extra innings are an even contest, however many there are.
-  if half.batting == :home and half.inning >= @rules.innings { return 0.5 }
-  @opening(half.next(), lead)
+  if half.inning >= @rules.innings { return 0.5 }
+  called = @habits.call_chance(half.inning)
+  called * worth_of_final(lead) + (1.0 - called) * @opening(half.next(), lead)
 }
 
 fn to_chance(share: F64) -> Chance {
@@ -64,4 +73,10 @@ fn to_chance(share: F64) -> Chance {
 // Returns the home team's chance before the next play.
 pub fn Odds.at(self, now: Situation) -> Chance {
   to_chance(@during(now.half, now.diamond, now.half_runs, now.score.lead()))
+}
+
+// Returns the home team's chance when a half-inning ends, before it's known whether there's time
+// for another.
+pub fn Odds.at_end_of(self, half: HalfInning, score: Score) -> Chance {
+  to_chance(@after(half, score.lead()))
 }

@@ -1,5 +1,4 @@
 import ./games { Game }
-import ./league { Score }
 import ./sandlot { youth_rules }
 
 fn odds_for(season: [Game], rules: Rules = youth_rules) -> Odds {
@@ -30,13 +29,21 @@ fn slow_chance(
   var total = 0.0
   for move, chance in learned.next_moves(now.diamond) {
     (score, next) = rules.after(now, move)
+    as_it_stands = F64(1 + (score.home - score.away).sign()) / 2.0
     total += chance * match next {
-      :over(_) => F64(1 + (score.home - score.away).sign()) / 2.0
+      :over(_) => as_it_stands
       :same_half(later) | :next_half(later) => {
         // Only the difference in runs matters, and leaving out the rest saves work.
         common = min(score.away, score.home)
         reduced = Score { away: score.away - common, home: score.home - common }
-        slow_chance(Situation { ..later, score: reduced }, rules, learned, edit known)
+        played_on = slow_chance(Situation { ..later, score: reduced }, rules, learned, edit known)
+        called = if later.half.inning > now.half.inning {
+          learned.call_chance(now.half.inning)
+        } else {
+          0.0
+        }
+
+        called * as_it_stands + (1.0 - called) * played_on
       }
     }
   }
@@ -49,6 +56,7 @@ test "the chances match a model that follows every play forward" {
   rules = each(
     Rules { innings: 1, extra_innings: 0 },
     Rules { innings: 3, run_cap: 3 },
+    Rules { innings: 6, run_cap: 2 },
     Rules { innings: 2, run_cap: 2, uncapped_from: 3, extra_innings: 1, extra_innings_bases: "2" },
     Rules {
       innings: 4,
@@ -58,7 +66,7 @@ test "the chances match a model that follows every play forward" {
     },
   )
 
-  season = sandlot.played(7, 12, rules)
+  season = sandlot.played(7, 12, rules, sandlot.Style { time_limit: 0.3 })
   learned = habits.learn(season)
   odds = Odds(rules, learned)
   var known = Map<Situation, F64>()
@@ -96,11 +104,12 @@ test "a league with more walks has more comebacks" {
 
 test "teams win other games about as often as the chances say" {
   set_time_limit(120s)
-  odds = odds_for(sandlot.played(1, 100))
+  style = sandlot.Style { time_limit: each(0.0, 0.5) }
+  odds = odds_for(sandlot.played(1, 100, style: style))
 
   // For each fifth of the scale, this has the total error and the number of plays.
   var fifths = List.filled(5, (0, 0))
-  for game in sandlot.played(2, 2000) {
+  for game in sandlot.played(2, 2000, style: style) {
     earned = (1 + game.score.lead().sign()) * certain / 2
     for play in game.plays {
       chance = odds.at(play.before)

@@ -3,7 +3,8 @@ import ./games { Game, Play }
 import ./league { HalfInning, Score, Side }
 import ./odds { Chance, Odds, certain }
 
-pub type Cause = play(Play) | called
+// In a league that often runs out of time, it's news when a game is `continued` for another inning.
+pub type Cause = play(Play) | continued | called
 
 // `score` is as it stood after the step.
 pub data Step { half: HalfInning, cause: Cause, score: Score, before: Chance, after: Chance }
@@ -13,6 +14,7 @@ pub fn Step.swing(self) -> Int { @after - @before }
 pub fn Step.ends_game(self) -> Bool {
   match @cause {
     :play(play) => play.next is :over(_)
+    :continued => false
     :called => true
   }
 }
@@ -26,19 +28,20 @@ fn final_chance(score: Score) -> Chance { (1 + score.lead().sign()) * certain / 
 fn home_line(game: Game, odds: Odds) -> List<Step> {
   var steps = List<Step>(), before = odds.at(game.plays[0].before)
   for play in game.plays {
+    half = play.before.half
+    resumed = odds.at(play.before)
+    if resumed != before {
+      steps.push(Step { half, cause: :continued, score: play.before.score, before, after: resumed })
+      before = resumed
+    }
+
     after = match play.next {
-      :same_half(now) | :next_half(now) => odds.at(now)
+      :same_half(now) => odds.at(now)
+      :next_half(_) => odds.at_end_of(half, play.score)
       :over(_) => final_chance(play.score)
     }
 
-    steps.push(Step {
-      half: play.before.half,
-      cause: :play(play),
-      score: play.score,
-      before,
-      after,
-    })
-
+    steps.push(Step { half, cause: :play(play), score: play.score, before, after })
     before = after
   }
 

@@ -17,6 +17,7 @@ test "both teams' lines run unbroken from even to the result" (
       expect step.before == reached
       expect step.after + away[index].after == 1_000_000
       expect step.ends_game() == (index == home.size - 1)
+      if step.cause is :continued { expect step.half.inning > home[index - 1].half.inning }
       reached = step.after
     }
 
@@ -32,4 +33,13 @@ test "a game that's still going is never shown as decided" {
     == "<1% <1% 1% 12% 88% >99% >99%"
   expect percent(0, is_final: true) == "0%"
   expect percent(certain, is_final: true) == "100%"
+}
+
+test "having time for another inning helps the team that's behind" {
+  season = sandlot.played(1, 20, style: sandlot.Style { time_limit: 0.5 })
+  league_odds = Odds(sandlot.youth_rules, habits.learn(season))
+  steps =
+    season.flat_map(game => line(game, league_odds, :home)).filter(step => step.cause is :continued)
+  expect steps.size > 0
+  for step in steps { expect step.swing().sign() == -step.score.lead().sign() }
 }

@@ -22,6 +22,7 @@ fn cause_cells(step: Step) -> List<Text> {
       outs = play.before.diamond.outs + play.move.outs
       [play.kind.name.replace("_", " "), "{outs}", plays.bases_text(play.move.bases)]
     }
+    :continued => ["(play goes on)", "", ""]
     :called => ["(game called)", "", ""]
   }
 }
