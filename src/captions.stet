@@ -1,0 +1,152 @@
+// Chooses the swings that get a caption, and words each one.
+import ./games { Play, Players }
+import ./league { Side }
+import ./plays { Kind }
+import ./story { Step }
+
+pub const most_captions = 5
+
+// `index` is the step's position in the line, and `rank` is 1 for the largest swing.
+pub data Caption { index: Size, rank: Int, text: Text }
+
+// Returns the positions of the largest swings, largest first. Of two equal ones, the earlier leads.
+fn largest(sizes: [Int]) -> List<Int> {
+  var order = List.filled_by(sizes.size, index => index).filter(index => sizes[index] > 0)
+  order.sort_by(index => -sizes[index])
+  order.truncate(most_captions)
+  order
+}
+
+type Role = batter | runner | pitcher | fielder
+
+// Says who may be named for this kind of play, and what they did. A mistake has nobody.
+table praise(kind: Kind) -> (Role, Str)? {
+  :single          => (:batter, "singles")
+  :double          => (:batter, "doubles")
+  :triple          => (:batter, "triples")
+  :home_run        => (:batter, "hits a home run")
+  :walk            => (:batter, "draws a walk")
+  :sacrifice       => (:batter, "comes through with a sacrifice")
+  :steal           => (:runner, "steals a base")
+  :strikeout       => (:pitcher, "pitches a strikeout")
+  :groundout       => (:fielder, "fields a grounder")
+  :flyout          => (:fielder, "makes the catch")
+  :batter_out      => (:fielder, "gets the out")
+  :fielders_choice => (:fielder, "gets a runner out")
+  :caught_stealing => (:fielder, "stops a steal")
+  :pickoff         => (:fielder, "picks a runner off")
+  :runner_out      => (:fielder, "gets a runner out")
+  :intentional_walk or :hit_by_pitch or :interference or :error => none
+  :wild_pitch or :passed_ball or :balk or :advance_on_error or :advance => none
+}
+
+table unnamed(kind: Kind) -> Str {
+  :single           => "A single"
+  :double           => "A double"
+  :triple           => "A triple"
+  :home_run         => "A home run"
+  :walk             => "A walk"
+  :intentional_walk => "An intentional walk"
+  :hit_by_pitch     => "A batter is hit by a pitch"
+  :interference     => "A batter reaches on interference"
+  :error            => "A batter reaches on an error"
+  :fielders_choice  => "A fielder's choice"
+  :sacrifice        => "A sacrifice"
+  :strikeout        => "A strikeout"
+  :groundout        => "A groundout"
+  :flyout           => "A fly ball is caught"
+  :batter_out       => "The batter is out"
+  :steal            => "A stolen base"
+  :wild_pitch       => "A wild pitch"
+  :passed_ball      => "A passed ball"
+  :balk             => "A balk"
+  :advance_on_error => "An error lets a runner move up"
+  :advance          => "A runner moves up"
+  :caught_stealing  => "A runner is caught stealing"
+  :pickoff          => "A pickoff"
+  :runner_out       => "A runner is out"
+}
+
+fn name_of(players: Players, role: Role) -> Str {
+  match role {
+    :batter => players.batter
+    :runner => players.runner
+    :pitcher => players.pitcher
+    :fielder => players.fielder
+  }
+}
+
+// Returns the one player whom a caption may name, and what they did. `gain` is how much the play
+// added to the batting team's chance.
+fn hero(play: Play, gain: Int) -> (Str, Str)? {
+  (role, deed) = try praise(play.kind)
+  went_well = match role {
+    :batter => gain > 0
+    :runner => gain > 0 and play.move.outs == 0  // Otherwise this may be the runner who was out.
+    :pitcher | :fielder => gain < 0 and play.move.outs > 0
+  }
+
+  name = name_of(play.players, role)
+  if went_well and not name.is_empty() { (name, deed) } else { none }
+}
+
+table runners_sentence(bases: plays.Bases) -> Str {
+  0 => "Nobody on"
+  1 => "Runner on first"
+  2 => "Runner on second"
+  3 => "Runners on first and second"
+  4 => "Runner on third"
+  5 => "Runners on first and third"
+  6 => "Runners on second and third"
+  7 => "Bases loaded"
+}
+
+// Says where a play left the game, unless its runs are news enough.
+fn aftermath(play: Play) -> Text? {
+  match play.next {
+    :over(:walk_off) => "It's a walk-off!"
+    :over(:mercy) => "The mercy rule ends it."
+    :over(_) => "That's the game."
+    :next_half(_) if not play.before.diamond.is_ended_by(play.move) => "That's the run cap."
+    :next_half(_) => "That's three outs."
+    :same_half(_) if play.runs > 0 => none
+    :same_half(now) =>
+      "{runners_sentence(now.diamond.bases)}, {["no", "one", "two"][now.diamond.outs]} out."
+  }
+}
+
+fn describe(play: Play, gain: Int) -> Text {
+  var text: Text = if hero(play, gain) is some((name, deed)) {
+    "{name} {deed}."
+  } else {
+    "{unnamed(play.kind)}."
+  }
+
+  if play.move.outs == 2 { text.add(" Double play.") }
+  if play.move.outs == 3 { text.add(" Triple play!") }
+  if play.move.outs == 1 and play.kind is :single | :double | :triple | :error | :steal {
+    text.add(" A runner is out.")
+  }
+
+  if play.runs == 1 { text.add(" A run scores.") }
+  if play.runs > 1 { text.add(" {play.runs} runs score.") }
+  if aftermath(play) is some(sentence) { text.add(" {sentence}") }
+  text
+}
+
+fn wording(step: Step, side: Side) -> Text {
+  match step.cause {
+    :play(play) =>
+      describe(play, if play.before.half.batting == side { step.swing() } else { -step.swing() })
+    :continued => "There's time for another inning."
+    :called => "The game is called, and the score stands."
+  }
+}
+
+// Returns the captions for `side`'s line, largest swing first.
+pub fn choose(steps: [Step], side: Side) -> List<Caption> {
+  chosen = largest(steps.map(step => step.swing().abs()))
+  List.filled_by(chosen.size, place => {
+    Caption { index: chosen[place], rank: place + 1, text: wording(steps[chosen[place]], side) }
+  })
+}

@@ -1,0 +1,85 @@
+import ./habits
+import ./league { HalfInning, Score, Situation }
+import ./odds { Odds }
+import ./plays { Bases, Diamond, Move }
+import ./sandlot { youth_rules }
+
+const everyone = Players { batter: "Bea", runner: "Ray", pitcher: "Pia", fielder: "Fin" }
+
+// A play with one out in the bottom of an inning, and the score 3-3 after three runs in this half.
+fn play_of(kind: Kind, bases: Bases, move: Move, inning: league.Positive = 2) -> Play {
+  before = Situation {
+    half: HalfInning { inning, batting: :home },
+    diamond: Diamond { outs: 1, bases },
+    half_runs: 3,
+    score: Score { away: 3, home: 3 },
+  }
+
+  (score, next) = youth_rules.after(before, move)
+  Play { before, kind, move, players: everyone, runs: score.home - 3, score, next }
+}
+
+test "a good play is told with its player" {
+  expect describe(play_of(:double, 2, Move { outs: 0, bases: 2, runs: 1 }), 1)
+    == "Bea doubles. A run scores."
+  expect describe(play_of(:home_run, 7, Move { outs: 0, bases: 0, runs: 4 }), 1)
+    == "Bea hits a home run. 2 runs score. That's the run cap."
+  expect describe(play_of(:walk, 7, Move { outs: 0, bases: 7, runs: 1 }, inning: 6), 1)
+    == "Bea draws a walk. A run scores. It's a walk-off!"
+  expect describe(play_of(:steal, 1, Move { outs: 0, bases: 2, runs: 0 }), 1)
+    == "Ray steals a base. Runner on second, one out."
+  expect describe(play_of(:strikeout, 7, Move { outs: 1, bases: 7, runs: 0 }), -1)
+    == "Pia pitches a strikeout. Bases loaded, two out."
+  expect describe(play_of(:groundout, 1, Move { outs: 2, bases: 0, runs: 0 }), -1)
+    == "Fin fields a grounder. Double play. That's three outs."
+}
+
+test "a play that went badly for its player is told with no name" {
+  expect describe(play_of(:single, 2, Move { outs: 1, bases: 1, runs: 0 }), -1)
+    == "A single. A runner is out. Runner on first, two out."
+  expect describe(play_of(:groundout, 4, Move { outs: 1, bases: 0, runs: 1 }), 1)
+    == "A groundout. A run scores."
+  expect describe(play_of(:strikeout, 0, Move { outs: 0, bases: 1, runs: 0 }), each(-1, 1))
+    == "A strikeout. Runner on first, one out."
+  expect describe(play_of(:steal, 5, Move { outs: 1, bases: 0, runs: 1 }), 1)
+    == "A stolen base. A runner is out. A run scores."
+}
+
+test "a good play with no name in the records is still told" {
+  play = Play { ..play_of(:triple, 0, Move { outs: 0, bases: 4, runs: 0 }), players: Players {} }
+  expect describe(play, 1) == "A triple. Runner on third, one out."
+}
+
+test "whatever happens, nobody is named for a mistake" (
+  kind: Kind,
+  bases: Bases,
+  move: Move,
+  gain: i8,
+) {
+  text = describe(play_of(kind, bases, move), gain)
+  if text.contains("Bea") {
+    expect gain > 0 and kind is :single | :double | :triple | :home_run | :walk | :sacrifice
+  }
+
+  if text.contains("Ray") { expect gain > 0 and kind == :steal and move.outs == 0 }
+  if text.contains("Pia") { expect gain < 0 and kind == :strikeout and move.outs > 0 }
+  if text.contains("Fin") {
+    expect gain < 0 and move.outs > 0 and (kind.needs_out or kind == :fielders_choice)
+  }
+}
+
+test "the largest swings come first, and a play that changes nothing gets no caption" {
+  expect largest([1, 9, 0, 4, 9, 2, 3, 1]) == [1, 4, 3, 6, 5]
+  expect largest([0, 7, 0]) == [1]
+}
+
+test "both teams' charts get the same captions, on the largest swings" (seed: u64) {
+  season = sandlot.played(seed, 1, style: sandlot.Style { time_limit: 0.3 })
+  league_odds = Odds(youth_rules, habits.learn(season))
+  steps = story.line(season[0], league_odds, :home)
+  captions = choose(steps, :home)
+  expect captions == choose(story.line(season[0], league_odds, :away), :away)
+
+  sizes = steps.map(step => (step.after - step.before).abs())
+  expect captions.map(caption => sizes[caption.index]) == sizes.sorted().reversed()[..5]
+}
