@@ -18,7 +18,16 @@ expect_text() {
   grep -qF -- "$2" "$1" || { echo "expected '$2' in $1, but got: $(cat "$1")"; exit 1; }
 }
 
-echo '{"innings": 6}' > league.json
+cp "$(dirname "$0")"/../examples/* .
+
+expect_exit 0 "$PROGRAM" games --rules league.json plays.csv
+expect_text out 'Comets 14, Foxes 13  walk-off in the 6th'
+
+expect_exit 0 "$PROGRAM" plays --rules league.json plays.csv --game 5
+tail -n 3 out > ending
+expect_text ending ' 50%'
+expect_text ending 'Otters 12, Foxes 12 (7 innings)'
+
 expect_exit 2 "$PROGRAM" games --rules league.json missing
 expect_text err 'no such file or folder'
 
