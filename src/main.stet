@@ -3,6 +3,7 @@ import cli
 import io
 import json
 import system
+import ./chart
 import ./games { Game }
 import ./habits
 import ./league { Rules, Side }
@@ -14,12 +15,14 @@ import ./tables
 // Shows a team's chance of winning after every play, by its own league's habits and rules.
 data Options {
   rules: cli.File,  // the league's rules, as JSON
+  out: cli.File?,   // where to save the output, in place of printing it
   command: Command,
 }
 
 type Command =
   | games(records: Files)          // list the games in the play records
   | plays(records: Files, Choice)  // print a team's chance after every play of one game
+  | chart(records: Files, Choice)  // draw that chance as an SVG chart
 
 data Choice {
   game: Text,   // the game, as the records name it
@@ -28,7 +31,10 @@ data Choice {
 
 type Files = List<cli.File> where it.size > 0
 
-Options is cli.Cli { rules as "-r --rules FILE", command as "COMMAND" }
+Options is cli.Cli {
+  rules as "-r --rules FILE", out as "-o --out FILE", command as "COMMAND"
+}
+
 Choice is cli.Cli { game as "-g --game ID", team as "-t --team NAME" }
 
 // Something that the user named isn't what it has to be.
@@ -45,10 +51,10 @@ fn read_season(files: [cli.File], rules: Rules) -> List<Game> {
 }
 
 // Learns from the whole season, and returns the chosen team's line in the chosen game.
-fn follow(season: [Game], rules: Rules, id: Str, team: Str?) -> (Game, Side, List<Step>) {
-  game = season.first_where(each_game => each_game.id == id)
-    else fail BadInput { message: "there's no game `{id}`. `swing games` lists them" }
-  side = game.teams.side_of(team else game.teams.home) else fail BadInput {
+fn follow(season: [Game], rules: Rules, choice: Choice) -> (Game, Side, List<Step>) {
+  game = season.first_where(each_game => each_game.id == choice.game)
+    else fail BadInput { message: "there's no game `{choice.game}`. `swing games` lists them" }
+  side = game.teams.side_of(choice.team else game.teams.home) else fail BadInput {
     message: "--team must be {game.teams.away} or {game.teams.home} in this game",
   }
 
@@ -56,14 +62,30 @@ fn follow(season: [Game], rules: Rules, id: Str, team: Str?) -> (Game, Side, Lis
 }
 
 fn run(options: Options) {
+  files = match options.command {
+    :games(named) | :plays(named, _) | :chart(named, _) => named
+  }
+
+  if options.out is some(out)
+      and (files + [options.rules]).any(file => io.is_same_file(file.path(), out.path())) {
+    fail BadInput { message: "--out is one of the inputs" }
+  }
+
   rules = read_rules(options.rules)
-  match options.command {
-    :games(files) => io.with_stdout(add => add(tables.of_games(read_season(files, rules))))
-    :plays(files, choice) => {
-      (game, side, steps) = follow(read_season(files, rules), rules, choice.game, choice.team)
-      io.with_stdout(add => add(tables.of_steps(game, side, steps)))
+  season = read_season(files, rules)
+  output = match options.command {
+    :games(_) => tables.of_games(season)
+    :plays(_, choice) => {
+      (game, side, steps) = follow(season, rules, choice)
+      tables.of_steps(game, side, steps)
+    }
+    :chart(_, choice) => {
+      (game, side, steps) = follow(season, rules, choice)
+      chart.draw(game, side, steps, season)
     }
   }
+
+  io.save_or_print(options.out?.path(), add => add(output))
 }
 
 // Prints the message on standard error, with any control characters escaped, and returns the code.

@@ -1,5 +1,5 @@
 // These tests run the real main on a simulated machine.
-import server/scenarios { CommandResult, run_command, start_command, write_file }
+import server/scenarios { CommandResult, read_file, run_command, start_command, write_file }
 
 const two_games = """
   game,away,home,inning,half,play,outs,bases,runs,batter,pitcher,fielder
@@ -51,6 +51,22 @@ test "plays prints the chosen team's chance after every play" with scenarios {
       == refused(2, "there's no game `g3`. `swing games` lists them")
     expect run_command("plays -r league.json plays.csv --game g1 --team Foxes")
       == refused(2, "--team must be Otters or Herons in this game")
+  })
+}
+
+test "chart prints or saves a picture, and never overwrites an input" with scenarios {
+  with_tool(() => {
+    command = "chart -r league.json plays.csv --game g1"
+    printed = run_command(command).stdout
+    expect printed.starts_with("<svg ") and printed.contains(">Win<")
+    expect run_command("{command} -o g1.svg") == CommandResult {}
+    expect read_file("g1.svg") == printed
+
+    expect run_command("{command} -o {each("plays.csv", "./league.json")}")
+      == refused(2, "--out is one of the inputs")
+    expect read_file("plays.csv") == two_games
+    expect run_command("{command} --team Foxes -o g1.svg").exit_code == 2
+    expect read_file("g1.svg") == printed
   })
 }
 
