@@ -1,5 +1,8 @@
 // Draws one team's line as an SVG step chart, over a band and a line score for each inning.
+part cards
+
 import markup
+import ./captions
 import ./games { Game }
 import ./league { Side }
 import ./lettering
@@ -168,7 +171,13 @@ pub fn draw(game: Game, side: Side, steps: [Step], season: [Game]) -> Text {
   require not steps.is_empty()
 
   slot = max(usual_plot_width / F64(steps.size), narrowest_step)
-  frame = Frame { top: header_height + 16.0, slot, steps: steps.size }
+  cards = cards_for(steps, side)
+  frame = Frame {
+    top: header_height + card_height(cards) + leaders_height,
+    slot,
+    steps: steps.size,
+  }
+
   width = frame.right() + plot_right_gap
   height = frame.bottom() + footer_height
 
@@ -184,6 +193,7 @@ pub fn draw(game: Game, side: Side, steps: [Step], season: [Game]) -> Text {
     totals(frame, game, side),
     grid(frame),
     line(frame, steps),
+    draw_cards(frame, cards, steps, side, width),
     banner(height - 16.0, source, Font { size: 12.0, color: muted }, width),
   ]
 

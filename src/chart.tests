@@ -58,3 +58,26 @@ test "a name can't add markup, or a character that XML forbids" {
   expect svg.contains("&lt;b&gt;&amp;")
   expect not svg.contains(each("<b>", "\u{1}", "\u{ffff}"))
 }
+
+test "each caption is written out, and marks its own swing" (seed: u64, side: Side) {
+  (svg, steps) = chart_of(sandlot.played(seed, 1), side)
+  jumps = between(svg, "id='line' d='", "'")
+  texts =
+    svg.lines().filter(row => row.starts_with("<text")).map(row => between(row, "'>", "</text>"))
+  prose = texts.join(" ").replace("&#39;", "'")
+
+  chosen = captions.choose(steps, side).sorted_by(caption => caption.index)
+  marks = svg.lines().filter(row => row.contains("class='swing'"))
+  expect marks.size == 5
+  for place, caption in chosen {
+    expect prose.contains(caption.text)
+    expect between(marks[place], "d='M", " ")
+      == between(jumps.split('V').list()[caption.index], "H", "V")
+  }
+}
+
+test "cards stay on the page, and never overlap" (slots: [u8; 5]) {
+  lefts = spread(slots.sorted().map(slot => 150.0 + F64(slot) * 950.0 / 255.0), 1200.0)
+  expect lefts[0] >= 36.0 and lefts[4] + card_width <= 1164.0
+  for place in 1..5 { expect lefts[place] > lefts[place - 1] + card_width }
+}

@@ -36,5 +36,40 @@ pub fn shorten(text: Str, font_size: F64, room: F64) -> Text {
   "{kept.trim_end()}…"
 }
 
+// Breaks the text into lines at its spaces. Only a word that's too long for a line is split.
+pub fn wrap(text: Str, font_size: F64, room: F64) -> List<Text> {
+  var lines = List<Text>(), line = ""
+  for word in text.words() {
+    if not line.is_empty() {
+      if width("{line} {word}", font_size) <= room {
+        line.add(" ")
+      } else {
+        lines.push(replace(edit line, ""))
+      }
+    }
+
+    for letter in unicode.graphemes(word) {
+      if not line.is_empty() and width("{line}{letter}", font_size) > room {
+        lines.push(replace(edit line, ""))
+      }
+
+      line.add(letter)
+    }
+  }
+
+  if not line.is_empty() { lines.push(line) }
+  lines
+}
+
+test "wrapped text fits, and loses no letter" (words: List<Text>) {
+  text = words.join(" ")
+  lines = wrap(text, 10.0, 60.0)
+  expect lines.join("").replace(" ", "") == text.words().list().join("")
+  for line in lines {
+    expect width(line, 10.0) <= 60.0 or unicode.grapheme_count(line) == 1
+  }
+}
+
+expect wrap("Bea doubles. A run scores.", 10.0, 70.0) == ["Bea doubles.", "A run scores."]
 expect shorten("Otters", 10.0, 40.0) == "Otters"
 expect shorten("Otters of the East", 10.0, 40.0) == "Otters…"
