@@ -7,7 +7,7 @@ import ./story { Step }
 pub const most_captions = 5
 
 // `index` is the step's position in the line, and `rank` is 1 for the largest swing.
-pub data Caption { index: Size, rank: Int, text: Text }
+pub data Caption { index: Size, rank: Int, sentences: List<Text> }
 
 // Returns the positions of the largest swings, largest first. Of two equal ones, the earlier leads.
 fn largest(sizes: [Int]) -> List<Int> {
@@ -29,7 +29,7 @@ table praise(kind: Kind) -> (Role, Str)? {
   :sacrifice       => (:batter, "comes through with a sacrifice")
   :steal           => (:runner, "steals a base")
   :strikeout       => (:pitcher, "pitches a strikeout")
-  :groundout       => (:fielder, "fields a grounder")
+  :groundout       => (:fielder, "gets the out")
   :flyout          => (:fielder, "makes the catch")
   :batter_out      => (:fielder, "gets the out")
   :fielders_choice => (:fielder, "gets a runner out")
@@ -115,31 +115,33 @@ fn aftermath(play: Play) -> Text? {
   }
 }
 
-fn describe(play: Play, gain: Int) -> Text {
-  var text: Text = if hero(play, gain) is some((name, deed)) {
-    "{name} {deed}."
-  } else {
-    "{unnamed(play.kind)}."
+fn describe(play: Play, gain: Int) -> List<Text> {
+  var sentences = List<Text>()
+  sentences.push(match hero(play, gain) {
+    some((name, deed)) => "{name} {deed}."
+    none => "{unnamed(play.kind)}."
+  })
+
+  if play.move.outs == 2 { sentences.push("Double play.") }
+  if play.move.outs == 3 { sentences.push("Triple play!") }
+  if play.move.outs == 1
+      and not play.kind.needs_out
+      and play.kind is not :strikeout | :sacrifice | :fielders_choice {
+    sentences.push("A runner is out.")
   }
 
-  if play.move.outs == 2 { text.add(" Double play.") }
-  if play.move.outs == 3 { text.add(" Triple play!") }
-  if play.move.outs == 1 and play.kind is :single | :double | :triple | :error | :steal {
-    text.add(" A runner is out.")
-  }
-
-  if play.runs == 1 { text.add(" A run scores.") }
-  if play.runs > 1 { text.add(" {play.runs} runs score.") }
-  if aftermath(play) is some(sentence) { text.add(" {sentence}") }
-  text
+  if play.runs == 1 { sentences.push("A run scores.") }
+  if play.runs > 1 { sentences.push("{play.runs} runs score.") }
+  if aftermath(play) is some(sentence) { sentences.push(sentence) }
+  sentences
 }
 
-fn wording(step: Step, side: Side) -> Text {
+fn wording(step: Step, side: Side) -> List<Text> {
   match step.cause {
     :play(play) =>
       describe(play, if play.before.half.batting == side { step.swing() } else { -step.swing() })
-    :continued => "There's time for another inning."
-    :called => "The game is called, and the score stands."
+    :continued => ["Play goes on.", "There's time for another inning."]
+    :called => ["The game is called.", "The score stands."]
   }
 }
 
@@ -147,6 +149,10 @@ fn wording(step: Step, side: Side) -> Text {
 pub fn choose(steps: [Step], side: Side) -> List<Caption> {
   chosen = largest(steps.map(step => step.swing().abs()))
   List.filled_by(chosen.size, place => {
-    Caption { index: chosen[place], rank: place + 1, text: wording(steps[chosen[place]], side) }
+    Caption {
+      index: chosen[place],
+      rank: place + 1,
+      sentences: wording(steps[chosen[place]], side),
+    }
   })
 }

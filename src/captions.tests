@@ -19,35 +19,37 @@ fn play_of(kind: Kind, bases: Bases, move: Move, inning: league.Positive = 2) ->
   Play { before, kind, move, players: everyone, runs: score.home - 3, score, next }
 }
 
+fn told(play: Play, gain: Int) -> Text { describe(play, gain).join(" ") }
+
 test "a good play is told with its player" {
-  expect describe(play_of(:double, 2, Move { outs: 0, bases: 2, runs: 1 }), 1)
+  expect told(play_of(:double, 2, Move { outs: 0, bases: 2, runs: 1 }), 1)
     == "Bea doubles. A run scores."
-  expect describe(play_of(:home_run, 7, Move { outs: 0, bases: 0, runs: 4 }), 1)
+  expect told(play_of(:home_run, 7, Move { outs: 0, bases: 0, runs: 4 }), 1)
     == "Bea hits a home run. 2 runs score. That's the run cap."
-  expect describe(play_of(:walk, 7, Move { outs: 0, bases: 7, runs: 1 }, inning: 6), 1)
+  expect told(play_of(:walk, 7, Move { outs: 0, bases: 7, runs: 1 }, inning: 6), 1)
     == "Bea draws a walk. A run scores. It's a walk-off!"
-  expect describe(play_of(:steal, 1, Move { outs: 0, bases: 2, runs: 0 }), 1)
+  expect told(play_of(:steal, 1, Move { outs: 0, bases: 2, runs: 0 }), 1)
     == "Ray steals a base. Runner on second, one out."
-  expect describe(play_of(:strikeout, 7, Move { outs: 1, bases: 7, runs: 0 }), -1)
+  expect told(play_of(:strikeout, 7, Move { outs: 1, bases: 7, runs: 0 }), -1)
     == "Pia pitches a strikeout. Bases loaded, two out."
-  expect describe(play_of(:groundout, 1, Move { outs: 2, bases: 0, runs: 0 }), -1)
-    == "Fin fields a grounder. Double play. That's three outs."
+  expect told(play_of(:groundout, 1, Move { outs: 2, bases: 0, runs: 0 }), -1)
+    == "Fin gets the out. Double play. That's three outs."
 }
 
 test "a play that went badly for its player is told with no name" {
-  expect describe(play_of(:single, 2, Move { outs: 1, bases: 1, runs: 0 }), -1)
+  expect told(play_of(:single, 2, Move { outs: 1, bases: 1, runs: 0 }), -1)
     == "A single. A runner is out. Runner on first, two out."
-  expect describe(play_of(:groundout, 4, Move { outs: 1, bases: 0, runs: 1 }), 1)
+  expect told(play_of(:groundout, 4, Move { outs: 1, bases: 0, runs: 1 }), 1)
     == "A groundout. A run scores."
-  expect describe(play_of(:strikeout, 0, Move { outs: 0, bases: 1, runs: 0 }), each(-1, 1))
+  expect told(play_of(:strikeout, 0, Move { outs: 0, bases: 1, runs: 0 }), each(-1, 1))
     == "A strikeout. Runner on first, one out."
-  expect describe(play_of(:steal, 5, Move { outs: 1, bases: 0, runs: 1 }), 1)
+  expect told(play_of(:steal, 5, Move { outs: 1, bases: 0, runs: 1 }), 1)
     == "A stolen base. A runner is out. A run scores."
 }
 
 test "a good play with no name in the records is still told" {
   play = Play { ..play_of(:triple, 0, Move { outs: 0, bases: 4, runs: 0 }), players: Players {} }
-  expect describe(play, 1) == "A triple. Runner on third, one out."
+  expect told(play, 1) == "A triple. Runner on third, one out."
 }
 
 test "whatever happens, nobody is named for a mistake" (
@@ -56,7 +58,7 @@ test "whatever happens, nobody is named for a mistake" (
   move: Move,
   gain: i8,
 ) {
-  text = describe(play_of(kind, bases, move), gain)
+  text = told(play_of(kind, bases, move), gain)
   if text.contains("Bea") {
     expect gain > 0 and kind is :single | :double | :triple | :home_run | :walk | :sacrifice
   }

@@ -18,7 +18,7 @@ fn cards_for(steps: [Step], side: Side) -> List<Card> {
     Card {
       index: caption.index,
       rank: caption.rank,
-      lines: lettering.wrap(caption.text, card_font_size, room),
+      lines: caption.sentences.flat_map(sentence => lettering.wrap(sentence, card_font_size, room)),
     }
   })
 }
@@ -63,9 +63,10 @@ fn card_face(card: Card, step: Step, side: Side, left: F64, height: F64) -> Html
   top = header_height
   color = swing_color(step)
   change = "{story.percent(step.before)} → {story.percent(step.after, step.ends_game())}"
+  rank: Text = if card.rank == 1 { "biggest" } else { "{league.ordinal(card.rank)} biggest" }
   var face: Html = "<rect x='{px(left)}' y='{px(top)}' width='{px(card_width)}' height='{px(height)}' rx='6' fill='white' stroke='{color}'/>\n"
-  face.add(label(x, top + 25.0, change, Font { size: 17.0, color, is_bold: true }))
-  face.add(label(left + card_width - card_padding, top + 24.0, "#{card.rank}", Font {
+  face.add(label(x, top + 25.0, change, Font { size: 16.0, color, is_bold: true }))
+  face.add(label(left + card_width - card_padding, top + 24.0, rank, Font {
     size: 12.0,
     color: muted,
     anchor: :end,

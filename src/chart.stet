@@ -24,7 +24,7 @@ const plot_height = 360.0
 const usual_plot_width = 950.0
 const narrowest_step = 7.0  // A very long game makes the chart wider.
 const header_height = 104.0
-const footer_height = 128.0
+const footer_height = 136.0
 
 // The plot's place on the page. Each step has a slot of the same width, and jumps in its middle.
 data Frame { top: F64, slot: F64, steps: Size }
@@ -73,11 +73,11 @@ fn innings(frame: Frame, steps: [Step]) -> Html {
     left = frame.x(F64(first))
     width = frame.slot * F64(inning_steps.size)
     if inning % 2 == 1 {
-      drawing.add(box(left, frame.top, width, plot_height + 84.0, band))
+      drawing.add(box(left, frame.top, width, plot_height + 92.0, band))
     }
 
     name = league.ordinal(inning)
-    drawing.add(label(left + width / 2.0, frame.bottom() + 24.0, name, Font {
+    drawing.add(label(left + width / 2.0, heading_row(frame), name, Font {
       is_bold: true,
       anchor: :middle,
     }))
@@ -94,14 +94,16 @@ fn innings(frame: Frame, steps: [Step]) -> Html {
   drawing
 }
 
+fn heading_row(frame: Frame) -> F64 { frame.bottom() + 33.0 }
+
 fn score_row(frame: Frame, side: Side) -> F64 {
-  frame.bottom() + if side == :away { 50.0 } else { 73.0 }
+  frame.bottom() + if side == :away { 58.0 } else { 81.0 }
 }
 
 // Draws the two ends of the line score, which have the teams' names and their totals.
 fn totals(frame: Frame, game: Game, side: Side) -> Html {
   x = frame.right() + 36.0
-  var drawing = label(x, frame.bottom() + 24.0, "Final", Font { is_bold: true, anchor: :middle })
+  var drawing = label(x, heading_row(frame), "Final", Font { is_bold: true, anchor: :middle })
   for team in Side.all {
     font = Font { color: if team == side { ahead } else { behind }, is_bold: true, anchor: :end }
     name = lettering.shorten(game.teams.of(team), font.size, plot_left - margin)

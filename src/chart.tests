@@ -70,7 +70,7 @@ test "each caption is written out, and marks its own swing" (seed: u64, side: Si
   marks = svg.lines().filter(row => row.contains("class='swing'"))
   expect marks.size == 5
   for place, caption in chosen {
-    expect prose.contains(caption.text)
+    expect prose.contains(caption.sentences.join(" "))
     expect between(marks[place], "d='M", " ")
       == between(jumps.split('V').list()[caption.index], "H", "V")
   }
