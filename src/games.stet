@@ -57,8 +57,35 @@ pub fn Refusal.message(self) -> Text {
   }
 }
 
+spec fn runs_for(played: [Play], side: Side) -> Int {
+  played.sum(play => if play.before.half.batting == side { play.runs } else { 0 })
+}
+
+spec fn runs_in(played: [Play], half: HalfInning) -> Int {
+  played.sum(play => if play.before.half == half { play.runs } else { 0 })
+}
+
+spec fn position(half: HalfInning) -> Int {
+  2 * half.inning + if half.batting == :home { 1 } else { 0 }
+}
+
 // A game that's still being read.
 pub type Scorebook { rules: Rules, plays: List<Play>, score: Score, next: Next }
+  // No half-inning counts more runs than its cap.
+  claim every half: HalfInning {
+    if @rules.run_cap is some(cap) {
+      runs_in(@plays, half) <= cap or (@rules.uncapped_from is some(first) and first <= half.inning)
+    }
+  }
+  claim @score.away == runs_for(@plays, :away) and @score.home == runs_for(@plays, :home)
+  claim if @next is :same_half(now) | :next_half(now) {
+    now.score == @score
+      and now.half_runs == runs_in(@plays, now.half)
+      and every play in @plays { position(play.before.half) <= position(now.half) }
+  }
+  claim if @plays.last() is some(last) {
+    last.score == @score and (last.next == @next or @next == :over(:called))
+  }
 
 // A game that has ended.
 pub type Game {
@@ -69,6 +96,11 @@ pub type Game {
   pub readonly ending: Ending,
 }
   claim @plays.size > 0
+  // The final score is the runs that counted, and a game that wasn't called ends on its last play.
+  claim @score.away == runs_for(@plays, :away) and @score.home == runs_for(@plays, :home)
+  claim if @plays.last() is some(last) {
+    last.score == @score and (last.next is :over(_) or @ending == :called)
+  }
 
 pub fn Scorebook.new(rules: Rules) -> Scorebook {
   Scorebook { rules, plays: [], score: Score {}, next: :next_half(rules.first_pitch()) }
@@ -103,6 +135,8 @@ pub fn Scorebook.call(edit self) {
 }
 
 pub fn Scorebook.finish(take self, id: Str, teams: Teams) -> Game {
+  claim if succeeds { result.plays == old @plays }
+
   :over(ending) = @next else fail Refusal.not_over
   if @plays.is_empty() { fail Refusal.not_started }
   Game { id, teams, plays: @plays, score: @score, ending }

@@ -122,6 +122,26 @@ pub fn Rules.first_pitch(self) -> Situation {
 
 // Returns the score after a play, and what comes next.
 pub fn Rules.after(self, now: Situation, move: Move) -> (Score, Next) {
+  // Only the batting team scores, and it loses no run unless it has reached the cap.
+  spec gained = result.0.of(now.half.batting) - now.score.of(now.half.batting)
+  claim result.0.of(now.half.batting.other()) == now.score.of(now.half.batting.other())
+  claim gained == move.runs
+    or (@run_cap is some(cap) and gained < move.runs and now.half_runs + gained >= cap)
+
+  // The home team never loses or ties without its whole turn at bat.
+  claim if result.1 is :over(_) and result.0.home <= result.0.away {
+    now.half.batting == :home
+      and (now.diamond.outs + move.outs >= 3
+        or (@run_cap is some(cap) and now.half_runs + gained >= cap))
+  }
+
+  // A game ends before its last inning only by a mercy rule.
+  claim if result.1 is :over(_) and now.half.inning < @innings {
+    any rule in @mercy {
+      rule.after_inning <= now.half.inning and rule.lead <= (result.0.home - result.0.away).abs()
+    }
+  }
+
   half = now.half
   runs = @counted(half.inning, now.half_runs, move.runs)
   half_runs = now.half_runs + runs

@@ -25,9 +25,22 @@ fn for_side(home_chance: Chance, side: Side) -> Chance {
 
 fn final_chance(score: Score) -> Chance { (1 + score.lead().sign()) * certain / 2 }
 
+spec fn is_unbroken(steps: [Step]) -> Bool {
+  every index in 1..steps.size { steps[index].before == steps[index - 1].after }
+}
+
 fn home_line(game: Game, odds: Odds) -> List<Step> {
+  claim result.last() is some(last) and last.after == final_chance(game.score)
+  claim is_unbroken(result)
+
   var steps = List<Step>(), before = odds.at(game.plays[0].before)
-  for play in game.plays {
+  for index, play in game.plays {
+    invariant is_unbroken(steps)
+    invariant if steps.last() is some(last) { last.after == before } else { index == 0 }
+    invariant if index > 0 and game.plays[index - 1].next is :over(_) {
+      before == final_chance(game.plays[index - 1].score)
+    }
+
     half = play.before.half
     resumed = odds.at(play.before)
     if resumed != before {
@@ -60,9 +73,23 @@ fn home_line(game: Game, odds: Odds) -> List<Step> {
 
 // Returns the steps in `side`'s chance of winning.
 pub fn line(game: Game, odds: Odds, side: Side) -> List<Step> {
+  // The line ends exactly at a win, a loss or a tie, as the final score says.
+  spec ours = if side == :home { game.score.home } else { game.score.away }
+  spec theirs = game.score.home + game.score.away - ours
+  claim result.last() is some(last)
+    and last.after == if ours > theirs { 1_000_000 } else if ours < theirs { 0 } else { 500_000 }
+  claim is_unbroken(result)
+
   home_line(game, odds).map(step => {
     Step { ..step, before: for_side(step.before, side), after: for_side(step.after, side) }
   })
+}
+
+pub proof fn chances_add_up(game: Game, odds: Odds) {
+  claim line(game, odds, :home).size == line(game, odds, :away).size
+  claim every index, step in line(game, odds, :home) {
+    step.after + line(game, odds, :away)[index].after == 1_000_000
+  }
 }
 
 // Only a result is shown as 0% or 100%. A half goes to the even number, so that the two teams'
