@@ -11,6 +11,20 @@ pub data Caption { index: Size, rank: Int, sentences: List<Text> }
 
 // Returns the positions of the largest swings, largest first. Of two equal ones, the earlier leads.
 fn largest(sizes: [Int]) -> List<Int> {
+  claim result.size <= 5
+  claim every index in result { 0 <= index < sizes.size and sizes[index] > 0 }
+  claim every a in 0..result.size {
+    every b in a + 1..result.size {
+      result[a] != result[b] and sizes[result[a]] >= sizes[result[b]]
+    }
+  }
+
+  claim every index, size in sizes {
+    if size > 0 and not result.has(index) {
+      result.size == 5 and every chosen in result { sizes[chosen] >= size }
+    }
+  }
+
   var order = List.filled_by(sizes.size, index => index).filter(index => sizes[index] > 0)
   order.sort_by(index => -sizes[index])
   order.truncate(most_captions)
@@ -79,6 +93,21 @@ fn name_of(players: Players, role: Role) -> Str {
 // Returns the one player whom a caption may name, and what they did. `gain` is how much the play
 // added to the batting team's chance.
 fn hero(play: Play, gain: Int) -> (Str, Str)? {
+  // Whoever is named helped their own team, by a hit, a walk, a sacrifice, a steal or an out.
+  spec who = play.players
+  spec made_out = gain < 0 and play.move.outs > 0
+  claim if result is some((name, _)) {
+    match play.kind {
+      :single | :double | :triple | :home_run | :walk | :sacrifice =>
+        name == who.batter and gain > 0
+      :steal => name == who.runner and gain > 0 and play.move.outs == 0
+      :strikeout => name == who.pitcher and made_out
+      :groundout | :flyout | :batter_out | :fielders_choice | :caught_stealing | :pickoff
+        | :runner_out => name == who.fielder and made_out
+      else => false
+    }
+  }
+
   (role, deed) = try praise(play.kind)
   went_well = match role {
     :batter => gain > 0
@@ -147,6 +176,20 @@ fn wording(step: Step, side: Side) -> List<Text> {
 
 // Returns the captions for `side`'s line, largest swing first.
 pub fn choose(steps: [Step], side: Side) -> List<Caption> {
+  // A swing goes without a caption only if five others have one, and none of those is smaller.
+  claim every index, step in steps {
+    if step.after != step.before and not result.any(caption => caption.index == index) {
+      result.size == 5 and every caption in result {
+        (steps[caption.index].after - steps[caption.index].before).abs()
+          >= (step.after - step.before).abs()
+      }
+    }
+  }
+
+  claim every a in 0..result.size {
+    every b in a + 1..result.size { result[a].index != result[b].index }
+  }
+
   chosen = largest(steps.map(step => step.swing().abs()))
   List.filled_by(chosen.size, place => {
     Caption {
