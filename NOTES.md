@@ -16,3 +16,20 @@
 5. The captions go to the largest swings.
 6. No child is named for a mistake. A caption names only a player who did something well.
 7. A record that can't be right is refused, with its line, and is never charted or learned from.
+
+## Other rules
+- One wrong record stops every command, whichever game it's in. Each game's first problem is listed.
+- Rows with the same `game` are one game, even in different files, so each game needs its own id.
+- Every run that's recorded on a walk-off counts, up to the cap.
+- Being out of reach under the cap doesn't end a game. A league that stops there adds a `called` row.
+- A game that's called during an inning is learned as called after it. Five games that went on are
+  added to each inning's count, so one rainy day doesn't make a habit.
+- Being called, or going on where games are often called, is a step of its own, and can get a caption.
+- The game that's charted is among those learned from.
+- The chances suppose that no rally goes past 60 more runs. A real one still counts in full.
+- Until a game is over, its chance is written as no less than "<1%" and no more than ">99%".
+- There are five captions, or fewer if fewer steps moved the line. Of equal swings, the earlier leads.
+- A caption may name a player on either team. It names nobody for an error, a wild pitch, a hit batter
+  or an intentional walk, or for a steal on which someone was out.
+- The scores on a caption are those after its play, with the charted team's first.
+- `--out` can't be one of the inputs.

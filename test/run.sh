@@ -28,6 +28,10 @@ tail -n 3 out > ending
 expect_text ending ' 50%'
 expect_text ending 'Otters 12, Foxes 12 (7 innings)'
 
+# The picture in README.md is what the program draws today.
+expect_exit 0 "$PROGRAM" chart --rules league.json plays.csv --game 3 --out drawn.svg
+diff game-3.svg drawn.svg
+
 expect_exit 2 "$PROGRAM" games --rules league.json missing
 expect_text err 'no such file or folder'
 
