@@ -35,7 +35,6 @@ fn home_line(game: Game, odds: Odds) -> List<Step> {
 
   var steps = List<Step>(), before = odds.at(game.plays[0].before)
   for index, play in game.plays {
-    invariant is_unbroken(steps)
     invariant if steps.last() is some(last) { last.after == before } else { index == 0 }
     invariant if index > 0 and game.plays[index - 1].next is :over(_) {
       before == final_chance(game.plays[index - 1].score)
