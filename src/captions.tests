@@ -47,6 +47,14 @@ test "a play that went badly for its player is told with no name" {
     == "A stolen base. A runner is out. A run scores."
 }
 
+test "a play is judged for the player's own team, whichever team is charted" {
+  play = play_of(:double, 2, Move { outs: 0, bases: 2, runs: 1 })
+  rise = Step { half: play.before.half, cause: :play(play), score: play.score, before: 1, after: 2 }
+  fall = Step { ..rise, after: 0 }
+  expect wording(rise, :home)[0] == "Bea doubles." and wording(fall, :away)[0] == "Bea doubles."
+  expect wording(fall, :home)[0] == "A double." and wording(rise, :away)[0] == "A double."
+}
+
 test "a good play with no name in the records is still told" {
   play = Play { ..play_of(:triple, 0, Move { outs: 0, bases: 4, runs: 0 }), players: Players {} }
   expect told(play, 1) == "A triple. Runner on third, one out."
