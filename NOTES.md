@@ -6,6 +6,10 @@
   even on a home run. Some leagues let them stand.
 - **What is the score of a game that's called in the middle of an inning?** Here it stands. A league
   that goes back to the last full inning has to leave the unfinished one out of its records.
+- **Did a run beat the third out?** A row doesn't say who was out, or when. So a run on the third out
+  is refused only where it can't have counted: on a groundout, flyout or other out by the batter, with
+  two out. On a double play, a fielder's choice or a strikeout, a runner may have been tagged after
+  it scored, so the scorer's word is taken, even if it was really a force out.
 
 ## Rules that must always hold
 1. The line ends exactly at a win, a loss or a tie, and it's the one that the final score gives.

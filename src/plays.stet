@@ -50,10 +50,22 @@ pub table Impossibility | message: Str {
   ran_backward          | "a runner went back to an earlier base"
   nothing_happened      | "no runner moved or was put out"
   short_home_run        | "a home run brings everyone home"
+  short_hit             | "a double leaves nobody on first, and a triple nobody on first or second"
+  run_on_third_out      | "no run scores when the batter makes the third out"
+  batter_reached        | "the batter is out on this kind of play, and can't be on base"
+  first_was_taken       | "with first taken and under two out, a batter who strikes out is out"
+  no_runner             | "this kind of play needs a runner on base"
+  late_sacrifice        | "there's no sacrifice with two out"
+  no_run                | "this play brings the runner on third home"
+  dead_ball             | "a hit batter takes first, and only forced runners move up"
+  nothing_stolen        | "a runner was out at home and nobody moved up, so no base was stolen"
+  short_balk            | "a balk moves every runner up"
 }
 
 // Counts the runners on the bases from first to `last`.
 pub fn runners(bases: Bases, last: Int = 3) -> Int {
+  claim if last == 3 { result == [0, 1, 1, 2, 1, 2, 2, 3][bases] }
+
   first = bases % 2
   second = if last >= 2 { bases / 2 % 2 } else { 0 }
   third = if last >= 3 { bases / 4 } else { 0 }
@@ -90,6 +102,42 @@ pub fn Diamond.after(self, move: Move) -> Diamond {
   Diamond { outs: @outs + move.outs, bases: move.bases }
 }
 
+// Returns the move that puts the batter on first, and moves up only the runners who are forced.
+pub fn forced_move(bases: Bases) -> Move {
+  Move { outs: 0, bases: (bases | (bases + 1)) % 8, runs: if bases == 7 { 1 } else { 0 } }
+}
+
+// Says whether the runners can have ended on `after`, if `batters` more players joined them.
+fn can_reach(before: Bases, after: Bases, batters: Int) -> Bool {
+  runners(after, 1) <= runners(before, 1) + batters
+    and runners(after, 2) <= runners(before, 2) + batters
+}
+
+// Says why a move that adds up doesn't fit this kind of play. While the ball is live, anyone may
+// take more bases than the play gave them, or be put out trying, so most kinds allow a lot.
+fn Diamond.misfit(self, kind: Kind, move: Move) -> Impossibility? {
+  batter_may_be_out = move.outs > 0 and can_reach(@bases, move.bases, 0)
+  match kind {
+    :double if runners(move.bases, 1) > 0 => :short_hit
+    :triple if runners(move.bases, 2) > 0 => :short_hit
+    :home_run if move.runs != runners(@bases) + 1 => :short_home_run
+    :walk | :intentional_walk | :interference if @bases == 7 and move.runs == 0 => :no_run
+    :hit_by_pitch if move != forced_move(@bases) => :dead_ball
+    :fielders_choice | :sacrifice if @bases == 0 => :no_runner
+    :sacrifice if @outs == 2 => :late_sacrifice
+    :sacrifice if @bases == 4 and move.runs == 0 => :no_run
+    :strikeout if @outs < 2 and runners(@bases, 1) > 0 and not batter_may_be_out => :first_was_taken
+
+    // With fewer outs, a run may come home after the batter's out and before a runner's.
+    :groundout | :flyout | :batter_out if @outs == 2 and move.runs > 0 => :run_on_third_out
+    :groundout | :flyout | :batter_out if not batter_may_be_out => :batter_reached
+    :steal if move.runs == 0 and move.bases == @bases - 4 => :nothing_stolen
+    :balk if @bases >= 4 and move.runs == 0 => :no_run
+    :balk if not can_reach(@bases * 2 % 8, move.bases, 0) => :short_balk
+    else => none
+  }
+}
+
 // Says why a play of this kind can't have made this move, or returns none if it can.
 pub fn Diamond.impossibility(self, kind: Kind, move: Move) -> Impossibility? {
   // Nobody scores who wasn't batting or on base.
@@ -99,6 +147,23 @@ pub fn Diamond.impossibility(self, kind: Kind, move: Move) -> Impossibility? {
 
   // Every play makes progress, which is what lets a half-inning be worked out from its end.
   claim if result is none { move.outs > 0 or move.runs > 0 or move.bases > @bases }
+
+  // No run counts when a catch or a throw retires the batter for the third out.
+  claim if result is none
+      and @outs == 2
+      and kind is :groundout | :flyout | :batter_out | :sacrifice {
+    move.runs == 0
+  }
+
+  // Nobody is left behind the base that a hit reached.
+  claim if result is none {
+    match kind {
+      :double => move.bases is 0 | 2 | 4 | 6
+      :triple => move.bases is 0 | 4
+      :home_run => move.bases == 0 and move.outs == 0
+      else => true
+    }
+  }
 
   batters = if kind.is_batters { 1 } else { 0 }
   players = runners(@bases) + batters
@@ -110,11 +175,7 @@ pub fn Diamond.impossibility(self, kind: Kind, move: Move) -> Impossibility? {
 
   // After the third out, a scorer needn't say who was left on base.
   if accounted_for < players and not @is_ended_by(move) { return :missing_player }
-  for base in 1..=2 {
-    if runners(move.bases, base) > runners(@bases, base) + batters { return :ran_backward }
-  }
-
+  if not can_reach(@bases, move.bases, batters) { return :ran_backward }
   if move.outs == 0 and move.runs == 0 and move.bases == @bases { return :nothing_happened }
-  if kind == :home_run and move.runs != players { return :short_home_run }
-  none
+  @misfit(kind, move)
 }

@@ -1,9 +1,15 @@
 fn bases(text: Str) -> Bases { parse_bases(text) else panic("those aren't bases") }
 
-// Judges a play that starts with one out.
-fn judge(before: Str, kind: Kind, outs: OutsMade, after: Str, runs: PlayRuns) -> Impossibility? {
+fn judge(
+  before: Str,
+  kind: Kind,
+  outs: OutsMade,
+  after: Str,
+  runs: PlayRuns,
+  outs_before: Outs = 1,
+) -> Impossibility? {
   move = Move { outs, bases: bases(after), runs }
-  Diamond { outs: 1, bases: bases(before) }.impossibility(kind, move)
+  Diamond { outs: outs_before, bases: bases(before) }.impossibility(kind, move)
 }
 
 test "ordinary and odd plays are allowed" {
@@ -32,8 +38,122 @@ test "each impossible play gets its own reason" {
   expect judge("1", :home_run, 0, "3", 1) == :short_home_run
 }
 
+test "no run scores when the batter makes the third out" {
+  kind = each(Kind.flyout, Kind.groundout, Kind.batter_out)
+  expect judge("3", kind, 1, "", 1, outs_before: 2) == :run_on_third_out
+  expect judge("3", kind, 1, "", 1) is none
+}
+
+test "a run may come home before a runner is tagged for the third out" {
+  expect judge("13", each(Kind.flyout, Kind.groundout), 2, "", 1) is none
+  kind = each(Kind.single, Kind.strikeout, Kind.fielders_choice, Kind.caught_stealing)
+  expect judge("13", kind, 1, "", 1, outs_before: 2) is none
+}
+
+test "a play has to fit its kind" {
+  expect judge("", :triple, 0, each("1", "2"), 0) == :short_hit
+  expect judge("2", :double, 0, "1", 1) == :short_hit
+  expect judge("2", :flyout, 1, "1", 0) == :batter_reached
+  expect judge("1", :strikeout, 0, "12", 0) == :first_was_taken
+  expect judge("13", :strikeout, 1, "12", 0) == :first_was_taken
+  expect judge("", each(Kind.sacrifice, Kind.fielders_choice), 1, "", 0) == :no_runner
+  expect judge("1", :sacrifice, 1, "2", 0, outs_before: 2) == :late_sacrifice
+  expect judge("3", :sacrifice, 1, "3", 0) == :no_run
+  expect judge("123", :walk, 1, "123", 0) == :no_run
+  expect judge("3", :hit_by_pitch, 0, "1", 1) == :dead_ball
+  expect judge("12", :balk, 0, "13", 0) == :short_balk
+  expect judge("13", :steal, 1, "1", 0) == :nothing_stolen
+}
+
+test "a player may take an extra base, or be put out trying" {
+  expect judge("", :single, 0, "3", 0) is none
+  expect judge("", :triple, 0, "", 1) is none
+  expect judge("1", :double, 1, "", 1) is none
+  expect judge("3", :walk, 0, "2", 1) is none
+  expect judge("1", :balk, 0, "3", 0) is none
+  expect judge("1", :strikeout, 0, "12", 0, outs_before: 2) is none
+}
+
 test "bases are written in order, each once" {
   expect parse_bases(each("21", "11", "4", "1-3")) is none
   expect runners(bases("13")) == 2
   for set in 0..8 { expect parse_bases(bases_text(set)) == set }
+}
+
+// The slow model follows each player through a play, where the program only counts them. A player
+// starts on a base, or on 0 as the batter, and ends on a base or in one of these three ways.
+const scored = 4
+const put_out = 5
+const unlisted = 6
+
+data Trip { from: Int, to: Int }
+
+// Lists every way that the players can end up, with nobody going back or passing a teammate.
+fn all_trips(starts: [Int]) -> List<List<Trip>> {
+  from = starts.last() else return [[]]
+  var found = List<List<Trip>>()
+  for behind in all_trips(starts[..starts.size - 1]) {
+    for to in max(from, 1)..=unlisted {
+      if to >= scored or behind.all(trip => trip.to < to or trip.to > scored) {
+        found.push(behind + [Trip { from, to }])
+      }
+    }
+  }
+
+  found
+}
+
+// `trips` are in order from the batter, if there is one, to the lead runner.
+fn fits(kind: Kind, outs_before: Int, trips: [Trip]) -> Bool {
+  is_out = trips[0].to == put_out
+  lead = trips[trips.size - 1]
+  match kind {
+    :single | :error => true
+    :double => trips.all(trip => trip.to >= 2)
+    :triple => trips.all(trip => trip.to >= 3)
+    :home_run => trips.all(trip => trip.to == scored)
+    :walk | :intentional_walk | :interference => trips.size < 4 or lead.to == scored
+    :hit_by_pitch => trips.all(trip => {
+      is_forced = trips.count(other => other.from < trip.from) == trip.from
+      trip.to == trip.from + if is_forced { 1 } else { 0 }
+    })
+    :fielders_choice => lead.from > 0
+    :sacrifice => lead.from > 0 and outs_before < 2 and (trips[1].from < 3 or lead.to == scored)
+    :strikeout => is_out or outs_before == 2 or not trips.any(trip => trip.from == 1)
+    :groundout | :flyout | :batter_out =>
+      is_out and (outs_before < 2 or trips.all(trip => trip.to != scored))
+    :steal => trips.any(trip => trip.to != trip.from and (trip.from < 3 or trip.to == scored))
+    :balk => trips.all(trip => trip.to > trip.from and (trip.from < 3 or trip.to == scored))
+    :wild_pitch | :passed_ball | :advance_on_error | :advance =>
+      trips.any(trip => trip.to != trip.from)
+    :caught_stealing | :pickoff | :runner_out => trips.any(trip => trip.to == put_out)
+  }
+}
+
+fn possible_moves(diamond: Diamond, kind: Kind) -> Set<Move> {
+  on_base = bases_text(diamond.bases).bytes.map(digit => Int(digit - '0'))
+  starts: List<Int> = if kind.is_batters { [0] + on_base } else { on_base }
+  var moves = Set<Move>()
+  for trips in all_trips(starts) {
+    outs = trips.count(trip => trip.to == put_out)
+    if trips.is_empty() or diamond.outs + outs > 3 { continue }
+    if diamond.outs + outs < 3 and trips.any(trip => trip.to == unlisted) { continue }
+    if not fits(kind, diamond.outs, trips) { continue }
+    left = trips.filter(trip => trip.to < scored).map(trip => "{trip.to}").join("")
+    moves.add(Move { outs, bases: bases(left), runs: trips.count(trip => trip.to == scored) })
+  }
+
+  moves
+}
+
+test "a play is accepted just when its players can have run that way" {
+  kind = each(Kind.all)
+  for diamond in all_diamonds() {
+    possible = possible_moves(diamond, kind)
+    for number in 0..160 {
+      move = Move { outs: number / 40, bases: number % 8, runs: number / 8 % 5 }
+      is_accepted = diamond.impossibility(kind, move) is none
+      expect (diamond, move, is_accepted) == (diamond, move, possible.has(move))
+    }
+  }
 }

@@ -51,7 +51,7 @@ pub fn move(kind: Kind, bases: Bases) -> Move? {
 
   match effect(kind) {
     :hit(taken) => arriving((bases * 2 + 1) << (taken - 1))
-    :force => arriving(bases | (bases + 1))
+    :force => plays.forced_move(bases)
     :out_and_hold => arriving(bases, outs: 1)
     :out_and_advance => arriving(bases * 2, outs: 1)
     :all_advance => arriving(bases * 2)
@@ -68,7 +68,14 @@ test "every textbook move is a possible one" {
   kind = each(Kind.all)
   bases = each(0..8)
   if move(kind, bases) is some(usual) {
-    expect plays.Diamond { outs: 0, bases }.impossibility(kind, usual) is none
+    // With nobody on, these two stand in for the groundout that they would have been.
+    made: Kind = if bases == 0 and kind is :sacrifice | :fielders_choice {
+      :groundout
+    } else {
+      kind
+    }
+
+    expect plays.Diamond { outs: 0, bases }.impossibility(made, usual) is none
   }
 }
 
