@@ -1,4 +1,6 @@
 // A league's rules: how many runs count, and when a half-inning or a game is over.
+part rulebook
+
 import json { Json }
 import ./plays { Bases, Diamond, Move }
 
@@ -117,11 +119,15 @@ fn Rules.opening(self, half: HalfInning, score: Score) -> Situation {
 }
 
 pub fn Rules.first_pitch(self) -> Situation {
+  claim is_first_pitch(result)
+
   @opening(HalfInning { inning: 1, batting: :away }, Score {})
 }
 
 // Returns the score after a play, and what comes next.
 pub fn Rules.after(self, now: Situation, move: Move) -> (Score, Next) {
+  claim is_by_the_book(self, now, move, result.0, result.1)
+
   // Only the batting team scores, and it loses no run unless it has reached the cap.
   spec gained = result.0.of(now.half.batting) - now.score.of(now.half.batting)
   claim result.0.of(now.half.batting.other()) == now.score.of(now.half.batting.other())
@@ -140,6 +146,20 @@ pub fn Rules.after(self, now: Situation, move: Move) -> (Score, Next) {
     any rule in @mercy {
       rule.after_inning <= now.half.inning and rule.lead <= (result.0.home - result.0.away).abs()
     }
+  }
+
+  // No team bats on after its third out, or once it has reached a cap that holds in every inning.
+  claim if result.1 is :same_half(later) {
+    now.diamond.outs + move.outs < 3
+      and if @run_cap is some(cap) and @uncapped_from is none { later.half_runs < cap }
+  }
+
+  // No extra inning is played to settle a game that has a winner, or past the league's limit.
+  claim if result.1 is :next_half(later)
+      and later.half.batting == :away
+      and later.half.inning > @innings {
+    result.0.home == result.0.away
+      and if @extra_innings is some(extra) { later.half.inning <= @innings + extra }
   }
 
   half = now.half

@@ -1,0 +1,97 @@
+// The league's rules as an umpire would read them, for claims. This calls none of the code that
+// applies them, so that a slip there can't change both.
+part of league
+
+pub spec fn is_first_pitch(now: Situation) -> Bool {
+  now.half.inning == 1
+    and now.half.batting == :away
+    and now.diamond.outs == 0
+    and now.diamond.bases == 0
+    and now.half_runs == 0
+    and now.score.away == 0
+    and now.score.home == 0
+}
+
+// Returns the most runs that count in a half of this inning, or none if it has no cap.
+spec fn limit(rules: Rules, inning: Int) -> Positive? {
+  match rules.uncapped_from {
+    some(first) if first <= inning => none
+    else => rules.run_cap
+  }
+}
+
+spec fn has_mercy_lead(rules: Rules, inning: Int, ours: Int, theirs: Int) -> Bool {
+  any rule in rules.mercy { rule.after_inning <= inning and theirs + rule.lead <= ours }
+}
+
+// Says how the game ends at this score, or returns none if it goes on.
+spec fn verdict(rules: Rules, half: HalfInning, score: Score, is_half_over: Bool) -> Ending? {
+  is_bottom = half.batting == :home
+  is_inning_over = is_bottom and is_half_over
+  is_last = half.inning >= rules.innings
+
+  // A team can't win until the other has had its turn in this inning.
+  if is_bottom or is_half_over {
+    if is_last and score.home > score.away {
+      return if is_bottom { :walk_off } else { :played_out }
+    }
+
+    if has_mercy_lead(rules, half.inning, score.home, score.away) { return :mercy }
+  }
+
+  if is_inning_over {
+    if is_last and score.away > score.home { return :played_out }
+    if has_mercy_lead(rules, half.inning, score.away, score.home) { return :mercy }
+    if rules.extra_innings is some(extra) and half.inning >= rules.innings + extra {
+      return :played_out
+    }
+  }
+
+  none
+}
+
+// Says whether `later` is the first pitch of the half-inning that follows `half`.
+spec fn opens_next_half(rules: Rules, half: HalfInning, later: Situation) -> Bool {
+  later.half.batting != half.batting
+    and later.half.inning == half.inning + (if half.batting == :home { 1 } else { 0 })
+    and later.half_runs == 0
+    and later.diamond.outs == 0
+    and if later.half.inning > rules.innings {
+      plays.parse_bases(rules.extra_innings_bases) == later.diamond.bases
+    } else {
+      later.diamond.bases == 0
+    }
+}
+
+// Says whether `score` and `next` are just what the rules make of this move.
+pub spec fn is_by_the_book(
+  rules: Rules,
+  now: Situation,
+  move: Move,
+  score: Score,
+  next: Next,
+) -> Bool {
+  cap = limit(rules, now.half.inning)
+  is_capped = cap is some(most) and now.half_runs + move.runs >= most
+  runs = if is_capped and cap is some(most) { max(most - now.half_runs, 0) } else { move.runs }
+  outs = now.diamond.outs + move.outs
+  is_half_over = outs >= 3 or is_capped
+  ending = verdict(rules, now.half, score, is_half_over)
+
+  score.away == now.score.away + (if now.half.batting == :away { runs } else { 0 })
+    and score.home == now.score.home + (if now.half.batting == :home { runs } else { 0 })
+    and match next {
+      :over(how) => ending == how
+      :next_half(later) => ending is none
+        and is_half_over
+        and later.score == score
+        and opens_next_half(rules, now.half, later)
+      :same_half(later) => ending is none
+        and not is_half_over
+        and later.score == score
+        and later.half == now.half
+        and later.half_runs == now.half_runs + runs
+        and later.diamond.outs == outs
+        and later.diamond.bases == move.bases
+    }
+}
