@@ -69,8 +69,24 @@ spec fn position(half: HalfInning) -> Int {
   2 * half.inning + if half.batting == :home { 1 } else { 0 }
 }
 
+// Says whether a play could have happened, and did to the game just what the rules say.
+spec fn is_lawful(rules: Rules, play: Play) -> Bool {
+  play.before.diamond.impossibility(play.kind, play.move) is none
+    and league.is_by_the_book(rules, play.before, play.move, play.score, play.next)
+}
+
+spec fn leads_to(next: Next, now: Situation) -> Bool {
+  next is :same_half(later) | :next_half(later) and later == now
+}
+
+// Says whether the plays start at the first pitch, and each starts where the one before left off.
+spec fn is_in_sequence(played: [Play]) -> Bool {
+  (played.is_empty() or league.is_first_pitch(played[0].before))
+    and every index in 1..played.size { leads_to(played[index - 1].next, played[index].before) }
+}
+
 // A game that's still being read.
-pub type Scorebook { rules: Rules, plays: List<Play>, score: Score, next: Next }
+pub type Scorebook { pub readonly rules: Rules, plays: List<Play>, score: Score, next: Next }
   // No half-inning counts more runs than its cap.
   claim every half: HalfInning {
     if @rules.run_cap is some(cap) {
@@ -84,11 +100,17 @@ pub type Scorebook { rules: Rules, plays: List<Play>, score: Score, next: Next }
       and every play in @plays { position(play.before.half) <= position(now.half) }
   }
   claim if @plays.last() is some(last) {
-    last.score == @score and (last.next == @next or @next == :over(:called))
+    last.score == @score
+      and (last.next == @next or (@next == :over(:called) and last.next is not :over(_)))
+  } else {
+    @next is :next_half(now) and league.is_first_pitch(now)
   }
+  claim every play in @plays { is_lawful(@rules, play) }
+  claim is_in_sequence(@plays)
 
-// A game that has ended.
+// A game that has ended. Only these are charted or learned from.
 pub type Game {
+  pub readonly rules: ProofOnly<Rules>,
   pub readonly id: Text,
   pub readonly teams: Teams,
   pub readonly plays: List<Play>,
@@ -96,13 +118,17 @@ pub type Game {
   pub readonly ending: Ending,
 }
   claim @plays.size > 0
+  claim every play in @plays { is_lawful(@rules, play) }
+  claim is_in_sequence(@plays)
   // The final score is the runs that counted, and a game that wasn't called ends on its last play.
   claim @score.away == runs_for(@plays, :away) and @score.home == runs_for(@plays, :home)
   claim if @plays.last() is some(last) {
-    last.score == @score and (last.next is :over(_) or @ending == :called)
+    last.score == @score and @ending == if last.next is :over(how) { how } else { :called }
   }
 
 pub fn Scorebook.new(rules: Rules) -> Scorebook {
+  claim result.rules == rules and result.plays.is_empty()
+
   Scorebook { rules, plays: [], score: Score {}, next: :next_half(rules.first_pitch()) }
 }
 
@@ -114,6 +140,30 @@ fn Scorebook.situation(self) -> Situation {
 }
 
 pub fn Scorebook.add(edit self, entry: Entry) {
+  // An entry is accepted just when it's a possible play in the half-inning that the game is in.
+  claim succeeds
+    == (old @next is :same_half(now) | :next_half(now)
+      and entry.half == now.half
+      and entry.outs >= now.diamond.outs
+      and now.diamond.impossibility(entry.kind, Move {
+        outs: entry.outs - now.diamond.outs,
+        bases: entry.bases,
+        runs: entry.runs,
+      }) is none)
+
+  // It's kept as it was written, and one that's refused leaves no trace.
+  claim if succeeds {
+    @plays.last() is some(play)
+      and @plays == old @plays + [play]
+      and play.kind == entry.kind
+      and play.players == entry.players
+      and play.before.diamond.outs + play.move.outs == entry.outs
+      and play.move.bases == entry.bases
+      and play.move.runs == entry.runs
+  } else {
+    identical(self, old self)
+  }
+
   before = @situation()
   if entry.half != before.half { fail Refusal.wrong_half(before.half) }
   outs = OutsMade.of(entry.outs - before.diamond.outs) else fail Refusal.outs_went_down
@@ -135,11 +185,12 @@ pub fn Scorebook.call(edit self) {
 }
 
 pub fn Scorebook.finish(take self, id: Str, teams: Teams) -> Game {
-  claim if succeeds { result.plays == old @plays }
+  claim succeeds == (old @next is :over(_))
+  claim if succeeds { result.plays == old @plays and result.rules == old @rules }
 
   :over(ending) = @next else fail Refusal.not_over
   if @plays.is_empty() { fail Refusal.not_started }
-  Game { id, teams, plays: @plays, score: @score, ending }
+  Game { rules: proof_only(@rules), id, teams, plays: @plays, score: @score, ending }
 }
 
 pub fn Game.last_half(self) -> HalfInning { @plays[@plays.size - 1].before.half }

@@ -85,6 +85,29 @@ test "a wrong record exits with 1, and a wrong file with 2" with scenarios {
   })
 }
 
+test "a wrong record in any game stops every command, and nothing is saved" with scenarios {
+  (rows, message) = each(
+    (
+      ["triple,0,1,0"],
+      "2: a double leaves nobody on first, and a triple nobody on first or second",
+    ),
+    (
+      ["triple,0,3,0", "strikeout,1,3,0", "strikeout,2,3,0", "flyout,3,,1"],
+      "5: no run scores when the batter makes the third out",
+    ),
+  )
+
+  with_tool(() => {
+    game =
+      rows.map(row => "g3,Otters,Herons,1,top,{row}\n").join("") + "g3,Otters,Herons,,,called,,,\n"
+    write_file("more.csv", "game,away,home,inning,half,play,outs,bases,runs\n{game}")
+    command = each("games", "plays --game g1", "chart --game g1")
+    expect run_command("{command} -r league.json plays.csv more.csv -o saved")
+      == refused(1, "more.csv:{message}")
+    expect read_file("saved") is none
+  })
+}
+
 test "a reader that goes away ends the tool with 141" with scenarios {
   with_tool(() => {
     process = start_command("games -r league.json plays.csv")

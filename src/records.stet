@@ -69,6 +69,8 @@ fn read_teams(row: csv.Reader) -> Teams {
 }
 
 fn Draft.add(edit self, row: csv.Reader) {
+  claim @book.rules == old @book.rules
+
   if cell(row, "game").is_empty() { fail BadRow { message: "`game` is blank" } }
   if read_teams(row) != @teams {
     fail BadRow { message: "the teams aren't those of this game's first row" }
@@ -87,12 +89,19 @@ fn Draft.add(edit self, row: csv.Reader) {
   }
 }
 
+spec fn all_follow(drafts: Map<Text, Draft>, rules: Rules) -> Bool {
+  every _, draft in drafts { draft.book.rules == rules }
+}
+
 fn read_file(
   file: File,
   rules: Rules,
   edit drafts: Map<Text, Draft>,
   edit problems: List<Problem>,
 ) {
+  proved require all_follow(drafts, rules)
+  claim all_follow(drafts, rules)
+
   var row = csv.named_reader(file.text, ',')
   row.rename_columns(name => name.trim().lower_ascii())
   if required_columns.first_where(name => not row.names.has(name)) is some(missing) {
@@ -100,6 +109,8 @@ fn read_file(
   }
 
   while row.next() {
+    invariant all_follow(drafts, rules)
+
     if row.row.all(text => text.is_blank()) { continue }
     edit draft = drafts.get_or_insert_by(cell(row, "game"), () => {
       Draft { teams: read_teams(row), book: Scorebook(rules), file: file.name, line: row.line }
@@ -117,8 +128,15 @@ fn read_file(
 
 // Returns every game, in the order of their first rows, or fails if any of them can't be right.
 pub fn read(files: [File], rules: Rules) -> List<Game> {
+  // Every game was replayed under this league's rules.
+  claim if succeeds {
+    every game in result { game.rules == rules }
+  }
+
   var drafts = Map<Text, Draft>(), problems = List<Problem>()
   for file in files {
+    invariant all_follow(drafts, rules)
+
     read_file(file, rules, edit drafts, edit problems) catch e {
       problems.push(match e {
         Problem(problem) => problem
@@ -136,6 +154,8 @@ pub fn read(files: [File], rules: Rules) -> List<Game> {
 
   var season = List<Game>()
   for id, draft in take drafts {
+    invariant every game in season { game.rules == rules }
+
     if draft.is_refused { continue }
     game = (take draft.book).finish(id, draft.teams) catch why {
       problems.push(Problem { file: draft.file, line: draft.line, message: why.message() })

@@ -62,6 +62,43 @@ test "the first problem of every game is reported" {
   ]
 }
 
+test "a game's rows may be mixed with another's, and go on in the next file" {
+  rows = walk_off.lines()
+  first = "{header}{rows[0]}\ng2,Foxes,Comets,1,top,home_run,0,,1,Eli\n{rows[1]}\n"
+  second = "{header}{rows[2]}\ng2,Foxes,Comets,,,called,,,,\n{rows[3]}\n"
+  season =
+    read([File { name: "a.csv", text: first }, File { name: "b.csv", text: second }], one_inning)
+  expect season.map(game => game.final_score()) == ["Herons 1, Otters 0", "Foxes 1, Comets 0"]
+  expect season[0].plays == read_text(header + walk_off)[0].plays
+}
+
+test "each name is read from its own column" {
+  text = """
+    fielder,pitcher,runner,batter,game,away,home,inning,half,play,outs,bases,runs
+    Fin,Pia,Ray,Bea,g1,Otters,Herons,1,top,walk,0,1,0
+    ,,,,g1,Otters,Herons,,,called,,,
+    """
+  expect read_text(text)[0].plays[0].players
+    == Players { batter: "Bea", runner: "Ray", pitcher: "Pia", fielder: "Fin" }
+}
+
+test "a game is refused if any half-inning's last play is lost or repeated" (
+  seed: u64,
+  small: sandlot.SmallRules,
+) {
+  rules = small.rules()
+  rows = sandlot.season(seed, 1, rules).csv.lines().map(row => "{row}\n")
+  for index, play in sandlot.played(seed, 1, rules)[0].plays {
+    if play.next is :same_half(_) { continue }
+    for text in [
+      (rows[..index + 1] + rows[index + 2..]).join(""),
+      (rows[..index + 2] + rows[index + 1..]).join(""),
+    ] {
+      expect read([File { name: "a.csv", text }], rules) fails Unreadable { .. }
+    }
+  }
+}
+
 test "a file that isn't a table of plays is refused" {
   expect problems("game,away\n") == ["a.csv:1: there's no column named `home`"]
   expect problems("") == ["a.csv:1: there's no column named `game`"]
