@@ -74,6 +74,19 @@ test "the chances match a model that follows every play forward" {
     expect (
       F64(odds.at(play.before)) - slow_chance(play.before, rules, learned, edit known) * 1e6
     ).abs() < 1.0
+
+    if play.next is :next_half(later) {
+      called = if later.half.batting == :away {
+        learned.call_chance(play.before.half.inning)
+      } else {
+        0.0
+      }
+
+      as_it_stands = F64(1 + (play.score.home - play.score.away).sign()) / 2.0
+      at_end =
+        called * as_it_stands + (1.0 - called) * slow_chance(later, rules, learned, edit known)
+      expect (F64(odds.at_end_of(play.before.half, play.score)) - at_end * 1e6).abs() < 1.0
+    }
   }
 }
 

@@ -1,4 +1,6 @@
 // One team's chance of winning through one game, from the first pitch to the result.
+part story_terms
+
 import ./games { Game, Play }
 import ./league { HalfInning, Score, Side }
 import ./odds { Chance, Odds, certain }
@@ -25,17 +27,26 @@ fn for_side(home_chance: Chance, side: Side) -> Chance {
 
 fn final_chance(score: Score) -> Chance { (1 + score.lead().sign()) * certain / 2 }
 
-spec fn is_unbroken(steps: [Step]) -> Bool {
-  every index in 1..steps.size { steps[index].before == steps[index - 1].after }
-}
-
 fn home_line(game: Game, odds: Odds) -> List<Step> {
   claim result.last() is some(last) and last.after == final_chance(game.score)
   claim is_unbroken(result)
+  claim plays_in(result) == game.plays
+  claim every step in result { is_true_to(step, game, odds, :home) }
+  claim resumes_play(result)
+  claim result[0].cause is :play(_)
 
   var steps = List<Step>(), before = odds.at(game.plays[0].before)
   for index, play in game.plays {
     invariant if steps.last() is some(last) { last.after == before } else { index == 0 }
+    invariant plays_in(steps) == game.plays[..index]
+    invariant every step in steps { is_true_to(step, game, odds, :home) }
+    invariant resumes_play(steps)
+    invariant if index == 0 {
+      steps.is_empty() and before == odds.at(game.plays[0].before)
+    } else {
+      steps[0].cause is :play(_)
+    }
+
     invariant if index > 0 and game.plays[index - 1].next is :over(_) {
       before == final_chance(game.plays[index - 1].score)
     }
@@ -70,6 +81,15 @@ fn home_line(game: Game, odds: Odds) -> List<Step> {
   steps
 }
 
+fn seen_by(side: Side, home_steps: [Step]) -> List<Step> {
+  claim never panics
+  claim plays_in(result) == plays_in(home_steps)
+
+  home_steps.map(step => {
+    Step { ..step, before: for_side(step.before, side), after: for_side(step.after, side) }
+  })
+}
+
 // Returns the steps in `side`'s chance of winning.
 pub fn line(game: Game, odds: Odds, side: Side) -> List<Step> {
   // The line ends exactly at a win, a loss or a tie, as the final score says.
@@ -79,15 +99,20 @@ pub fn line(game: Game, odds: Odds, side: Side) -> List<Step> {
     and last.after == if ours > theirs { 1_000_000 } else if ours < theirs { 0 } else { 500_000 }
   claim is_unbroken(result)
 
-  home_line(game, odds).map(step => {
-    Step { ..step, before: for_side(step.before, side), after: for_side(step.after, side) }
-  })
+  // Every play has one step, in order, from the chance of the situation that it found to the chance
+  // of the one that it left.
+  claim plays_in(result) == game.plays
+  claim every step in result { is_true_to(step, game, odds, side) }
+  claim result[0].cause is :play(_) and resumes_play(result)
+
+  seen_by(side, home_line(game, odds))
 }
 
 pub proof fn chances_add_up(game: Game, odds: Odds) {
   claim line(game, odds, :home).size == line(game, odds, :away).size
   claim every index, step in line(game, odds, :home) {
-    step.after + line(game, odds, :away)[index].after == 1_000_000
+    step.before + line(game, odds, :away)[index].before == 1_000_000
+      and step.after + line(game, odds, :away)[index].after == 1_000_000
   }
 }
 
