@@ -17,6 +17,8 @@ pub type Odds {
   reach: Int,
   openings: Map<HalfInning, List<F64>>,
 }
+  claim 0 <= @reach <= 99 * rallies.longest
+  claim every _, by_lead in @openings { by_lead.size == 2 * @reach + 1 }
 
 pub fn Odds.new(rules: Rules, habits: Habits) -> Odds {
   reach = rules.innings * rallies.longest
@@ -36,7 +38,12 @@ fn worth_of_final(lead: Int) -> F64 {
   if lead > 0 { 1.0 } else if lead < 0 { 0.0 } else { 0.5 }
 }
 
+// A lead starts as the difference of two scores, so a rally on top of it can't overflow.
+spec fn is_within(lead: Int, limit: Int) -> Bool { -limit <= lead <= limit }
+
 fn Odds.opening(self, half: HalfInning, lead: Int) -> F64 {
+  proved require is_within(lead, 1 << 58)
+
   if lead.abs() > @reach { return worth_of_final(lead) }
   if @openings.get(half) is some(by_lead) { return by_lead[lead + @reach] }
   @during(half, @rules.opening_diamond(half.inning), 0, lead)
@@ -45,6 +52,8 @@ fn Odds.opening(self, half: HalfInning, lead: Int) -> F64 {
 // A rally that ends the game early needs no special case. If it went on, the home team would only
 // win by more.
 fn Odds.during(self, half: HalfInning, diamond: Diamond, half_runs: Size, lead: Int) -> F64 {
+  proved require is_within(lead, 1 << 56)
+
   var total = 0.0
   for runs, chance in @rallies.chances(diamond) {
     counted = @rules.counted(half.inning, half_runs, runs)
@@ -56,6 +65,8 @@ fn Odds.during(self, half: HalfInning, diamond: Diamond, half_runs: Size, lead: 
 }
 
 fn Odds.after(self, half: HalfInning, lead: Int) -> F64 {
+  proved require is_within(lead, 1 << 58)
+
   if @rules.ending_after(half, lead) is not none { return worth_of_final(lead) }
 
   if half.batting == :away { return @opening(half.next(), lead) }
@@ -66,7 +77,7 @@ fn Odds.after(self, half: HalfInning, lead: Int) -> F64 {
   called * worth_of_final(lead) + (1.0 - called) * @opening(half.next(), lead)
 }
 
-fn to_chance(share: F64) -> Chance {
+pub fn to_chance(share: F64) -> Chance {
   (share * F64(certain)).round().to_int(0, certain) else panic("an average of chances is a chance")
 }
 

@@ -99,6 +99,26 @@ test "a game starts even, and a bigger lead never hurts" (seed: u64, small: sand
   }
 }
 
+// The range of a chance is left to a check at run time, so this tries it where rounding is worst:
+// in a league with no walks, and in one whose rallies hardly ever end.
+test "extreme habits give every situation a chance that's in range" {
+  rules = each(Rules { innings: 3 }, Rules { innings: 3, run_cap: 2 })
+  style = sandlot.Style { walks: each(0.0, 0.99) }
+  odds = odds_for(sandlot.played(1, 2, Rules { innings: 3 }, style), rules)
+  for inning in 1..=4 {
+    for batting in Side.all {
+      for diamond in plays.all_diamonds() {
+        chances = [0, 120, 199, 200, 201, 280, 400].map(home => odds.at(Situation {
+          ..opening_at(inning, batting, 200, home),
+          diamond,
+        }))
+
+        expect chances.is_sorted() and chances[0] == 0 and chances[6] == certain
+      }
+    }
+  }
+}
+
 test "a deficit beyond the cap is hopeless, unless the last inning is open" {
   season = sandlot.played(1, 10)
   capped = odds_for(season, Rules { ..youth_rules, uncapped_from: none })

@@ -91,6 +91,9 @@ pub fn bases_text(bases: Bases) -> Str { ["", "1", "2", "12", "3", "13", "23", "
 
 // Lists the diamonds so that a play which scores no run always leads to a later one.
 pub fn all_diamonds() -> List<Diamond> {
+  claim result.size == 24
+  claim every diamond: Diamond { result[8 * diamond.outs + diamond.bases] == diamond }
+
   List.filled_by(24, index => Diamond { outs: index / 8, bases: index % 8 })
 }
 

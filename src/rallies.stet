@@ -7,6 +7,7 @@ import ./plays { Diamond }
 pub const longest = 60
 
 pub type Rallies { by_diamond: Map<Diamond, List<F64>> }
+  claim every diamond: Diamond { @by_diamond.has(diamond) }
 
 // Returns the chance of exactly 0 more runs, of exactly 1, and so on up to `longest`.
 pub fn Rallies.chances(self, diamond: Diamond) -> [F64] {
@@ -15,11 +16,19 @@ pub fn Rallies.chances(self, diamond: Diamond) -> [F64] {
 
 pub fn Rallies.new(habits: Habits) -> Rallies {
   diamonds = plays.all_diamonds()
+  prove every diamond: Diamond {
+    diamonds[8 * diamond.outs + diamond.bases] == diamond and diamonds.has(diamond)
+  }
+
   var rallies = Rallies { by_diamond: Map.of(diamonds, diamond => (diamond, List<F64>())) }
 
   // A play scores, or else leads to a later diamond. So in this order, all that follows is known.
   for runs in 0..longest {
+    invariant every diamond: Diamond { rallies.by_diamond.has(diamond) }
+
     for diamond in reverse diamonds {
+      invariant every known: Diamond { rallies.by_diamond.has(known) }
+
       var total = 0.0
       for move, chance in habits.next_moves(diamond) {
         if diamond.is_ended_by(move) {

@@ -105,6 +105,9 @@ pub fn line(game: Game, odds: Odds, side: Side) -> List<Step> {
   claim every step in result { is_true_to(step, game, odds, side) }
   claim result[0].cause is :play(_) and resumes_play(result)
 
+  // All that can stop it is a chance that's out of range, or the stack, of which it needs little.
+  claim never panics except [odds.to_chance, "deep recursion"]
+
   seen_by(side, home_line(game, odds))
 }
 
@@ -116,10 +119,32 @@ pub proof fn chances_add_up(game: Game, odds: Odds) {
   }
 }
 
-// Only a result is shown as 0% or 100%. A half goes to the even number, so that the two teams'
-// figures add up to 100.
+// This holds for any home line at all, so it doesn't rest on the odds being worked out.
+pub proof fn sides_add_up(home_steps: [Step]) {
+  spec home = seen_by(:home, home_steps)
+  spec away = seen_by(:away, home_steps)
+  claim home.size == home_steps.size and away.size == home_steps.size
+  claim every index in 0..home_steps.size {
+    home[index].before + away[index].before == 1_000_000
+      and home[index].after + away[index].after == 1_000_000
+  }
+}
+
+// A half goes to the even number, so that the two teams' figures add up to 100.
+fn whole_percent(chance: Chance) -> Int {
+  claim never panics
+  claim (result * 10_000 - chance).abs() <= 5000
+
+  chance.mul_div(100, certain, :half_even) else panic("a percentage is small")
+}
+
+pub proof fn percentages_add_up(chance: Chance) {
+  claim whole_percent(chance) + whole_percent(1_000_000 - chance) == 100
+}
+
+// Only a result is shown as 0% or 100%.
 pub fn percent(chance: Chance, is_final: Bool = false) -> Text {
-  rounded = chance.mul_div(100, certain, :half_even) else panic("a percentage is small")
+  rounded = whole_percent(chance)
   if is_final or 0 < rounded < 100 { return "{rounded}%" }
   if rounded == 0 { "<1%" } else { ">99%" }
 }
