@@ -1,4 +1,6 @@
 // Chooses the swings that get a caption, and words each one.
+part captions_terms
+
 import ./games { Play, Players }
 import ./league { Side }
 import ./plays { Kind }
@@ -15,7 +17,8 @@ fn largest(sizes: [Int]) -> List<Int> {
   claim every index in result { 0 <= index < sizes.size and sizes[index] > 0 }
   claim every a in 0..result.size {
     every b in a + 1..result.size {
-      result[a] != result[b] and sizes[result[a]] >= sizes[result[b]]
+      sizes[result[a]] > sizes[result[b]]
+        or (sizes[result[a]] == sizes[result[b]] and result[a] < result[b])
     }
   }
 
@@ -188,6 +191,24 @@ pub fn choose(steps: [Step], side: Side) -> List<Caption> {
 
   claim every a in 0..result.size {
     every b in a + 1..result.size { result[a].index != result[b].index }
+  }
+
+  // They're ranked from the largest down, and each is on a step that moved the line.
+  claim every place, caption in result {
+    caption.rank == place + 1
+      and place < 5
+      and caption.index < steps.size
+      and steps[caption.index].after != steps[caption.index].before
+  }
+
+  claim every a in 0..result.size {
+    every b in a + 1..result.size { outranks(steps, result[a].index, result[b].index) }
+  }
+
+  // No child is named for a mistake: a caption reads just as it would if the scorer had written no
+  // name but that of a player who did something well.
+  claim every caption in result {
+    caption.sentences == wording(redacted(steps[caption.index], side), side)
   }
 
   chosen = largest(steps.map(step => step.swing().abs()))
