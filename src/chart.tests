@@ -1,10 +1,11 @@
 import ./habits
+import ./league { Score }
 import ./odds { Odds }
 import ./records
 import ./sandlot { youth_rules }
 
-fn chart_of(season: [Game], side: Side) -> (Text, List<Step>) {
-  steps = story.line(season[0], Odds(youth_rules, habits.learn(season)), side)
+fn chart_of(season: [Game], side: Side, rules: league.Rules = youth_rules) -> (Text, List<Step>) {
+  steps = story.line(season[0], Odds(rules, habits.learn(season)), side)
   (draw(season[0], side, steps, season), steps)
 }
 
@@ -19,6 +20,29 @@ fn text_y(svg: Str, words: Str) -> F64 {
   element =
     svg.lines().first_where(row => row.ends_with(">{words}</text>")) else panic("it's missing")
   number(between(element, " y='", "'"))
+}
+
+data Label { x: F64, y: F64, color: Text, text: Text }
+
+fn labels(svg: Str) -> List<Label> {
+  svg.lines().filter(row => row.starts_with("<text")).map(row => Label {
+    x: number(between(row, " x='", "'")),
+    y: number(between(row, " y='", "'")),
+    color: between(row, "fill='", "'"),
+    text: between(row, "'>", "</text>"),
+  })
+}
+
+// Returns the labels that are level with the one that says `words`, from left to right.
+fn row_of(svg: Str, words: Str) -> List<Label> {
+  y = text_y(svg, words)
+  labels(svg).filter(item => item.y == y).sorted_by(item => item.x)
+}
+
+// Returns how far across the page the line jumps for each step.
+fn jump_xs(svg: Str) -> List<F64> {
+  commands = between(svg, "id='line' d='", "'").split('H').list()
+  commands[1..commands.size - 1].map(command => number(command.cut('V').0))
 }
 
 test "the drawn line has every step, and ends at the final score's result" (seed: u64, side: Side) {
@@ -50,6 +74,119 @@ test "every inning that was played is labeled, and every other one is shaded" (s
   }
 
   expect svg.count("fill='{band}'") == (played + 1) / 2
+}
+
+test "either team's chart has the line score that a separate umpire kept" (
+  seed: u64,
+  small: sandlot.SmallRules,
+  side: Side,
+) {
+  rules = small.rules()
+  style = sandlot.Style { time_limit: 0.3 }
+  (svg, steps) = chart_of(sandlot.played(seed, 1, rules, style), side, rules)
+  kept = sandlot.season(seed, 1, rules, style).line_scores[0]
+  jumps = jump_xs(svg)
+  headings = row_of(svg, "Final")
+  expect text_y(svg, "Otters") < text_y(svg, "Herons")
+
+  for (team, name, by_inning) in [(Side.away, "Otters", kept[0]), (Side.home, "Herons", kept[1])] {
+    row = row_of(svg, name)
+    expect row.map(item => item.text).join(" ")
+      == "{name} {by_inning.map(runs => "{runs} ").join("")}{by_inning.sum()}"
+    expect row[0].color == if team == side { ahead } else { behind }
+    expect row[row.size - 1].x == headings[headings.size - 1].x
+
+    // Each figure is under its own half-inning's plays, and each heading under its inning's.
+    for inning in 1..=by_inning.size {
+      half = league.HalfInning { inning, batting: team }
+      first = steps.find_where(step => step.half == half) else panic("it was played")
+      last = steps.find_last_where(step => step.half == half) else panic("it was played")
+      expect jumps[first] - 0.1 <= row[inning].x <= jumps[last] + 0.1
+      expect headings[inning - 1].text == league.ordinal(inning)
+      if team == :away { expect jumps[first] - 0.1 <= headings[inning - 1].x }
+      if team == :home { expect headings[inning - 1].x <= jumps[last] + 0.1 }
+    }
+  }
+}
+
+// Says whether `text`, such as "42%" or "<1%", is a fair way to show the chance.
+fn shows(text: Str, chance: Chance, is_result: Bool) -> Bool {
+  match text {
+    "&lt;1%" => chance <= 5000 and not is_result
+    "&gt;99%" => chance >= 995_000 and not is_result
+    "0%" => chance == 0 and is_result
+    "100%" => chance == 1_000_000 and is_result
+    else => (number(text.trim_suffix("%")) * 10_000.0 - F64(chance)).abs() <= 5000.0
+  }
+}
+
+test "each card has the charted team's chances and score, and its swing's rank" (
+  seed: u64,
+  small: sandlot.SmallRules,
+  side: Side,
+) {
+  rules = small.rules()
+  (svg, steps) =
+    chart_of(sandlot.played(seed, 1, rules, sandlot.Style { time_limit: 0.3 }), side, rules)
+  jumps = jump_xs(svg)
+  sizes = steps.map(step => (step.after - step.before).abs())
+
+  // A card is drawn after its leader and the mark on its swing.
+  drawn = svg.split_text("class='swing'").list()
+  expect drawn.size - 1 == min(5, sizes.count(size => size > 0))
+  for place, card in drawn[1..] {
+    x = between(card, "d='M", " ")
+    index = jumps.find_where(jump => jump == number(x)) else panic("it marks no step")
+    step = steps[index]
+    [change, rank, heading, ..] = labels(card) else panic("it has too few labels")
+    expect (drawn[place].lines().last_items(2)[0]).contains("H{x}V")
+
+    (from, some(to)) = change.text.cut_text(" → ") else panic("it has no arrow")
+    expect shows(from, step.before, false) and shows(to, step.after, index == steps.size - 1)
+    expect change.color == if step.after > step.before { ahead } else { behind }
+
+    larger =
+      sizes.count(size => size > sizes[index]) + sizes[..index].count(size => size == sizes[index])
+    expect rank.text
+      == ["biggest", "2nd biggest", "3rd biggest", "4th biggest", "5th biggest"][larger]
+
+    Score { away, home } = step.score
+    (ours, theirs) = if side == :away { (away, home) } else { (home, away) }
+    half = if step.half.batting == :away { "Top" } else { "Bottom" }
+    standing = ["down", "tied", "up"][1 + (ours - theirs).sign()]
+    expect heading.text
+      == "{half} of the {league.ordinal(step.half.inning)}, {standing} {ours}–{theirs}"
+  }
+}
+
+test "the whole picture names only players whose good play helped their own team" (
+  seed: u64,
+  side: Side,
+) {
+  // Every name in the records is made different, and says which play and role it's from.
+  rows = sandlot.season(seed, 1).csv.lines()
+  var text = "{rows[0]}\n"
+  for index, row in rows[1..] {
+    names = ["batter", "runner", "pitcher", "fielder"].map(role => "#{role}{index}#")
+    text.add("{row.split(',').list()[..9].join(",")},{names.join(",")}\n")
+  }
+
+  season = records.read([records.File { name: "a.csv", text }], youth_rules)
+  svg = chart_of(season, side).0
+  home_steps = chart_of(season, :home).1
+  for index, row in rows[1..] {
+    cells = row.split(',').list()
+    gain = home_steps[index].swing() * if cells[4] == "bottom" { 1 } else { -1 }
+    if svg.contains("#batter{index}#") {
+      expect gain > 0 and cells[5] is "single" | "double" | "triple" | "home_run" | "walk"
+    }
+
+    if svg.contains("#runner{index}#") { expect gain > 0 and cells[5] == "steal" }
+    if svg.contains("#pitcher{index}#") { expect gain < 0 and cells[5] == "strikeout" }
+    if svg.contains("#fielder{index}#") {
+      expect gain < 0 and cells[5] is "groundout" | "flyout" | "caught_stealing"
+    }
+  }
 }
 
 test "a name can't add markup, or a character that XML forbids" {

@@ -70,6 +70,32 @@ test "chart prints or saves a picture, and never overwrites an input" with scena
   })
 }
 
+// Returns all that a chart says, in the order that it's drawn.
+fn words_on(svg: Str) -> Text {
+  texts = svg.lines().filter(row => row.starts_with("<text"))
+  texts.map(row => row.cut('>').1?.trim_suffix("</text>") else "").join("|")
+}
+
+// These are the chances that `plays` prints for the same team.
+test "the visitors' chart tells the game from their side" with scenarios {
+  with_tool(() => {
+    words = words_on(run_command("chart -r league.json plays.csv --game g1 --team Otters").stdout)
+    expect words.starts_with(
+      "Herons 1, Otters 0|Otters: chance of winning after every play  ·  Game g1, walk-off in the 1st|"
+    )
+    expect words.contains("|1st|0|1|Final|Otters|0|Herons|1|") and words.contains("|Loss|")
+    expect words.contains(
+      each(
+        "|50% → 40%|3rd biggest|Top of the 1st, tied 0–0|Pia pitches a strikeout.|Nobody on, one out.|",
+        "|40% → 46%|4th biggest|Top of the 1st, tied 0–0|A batter reaches on an|error.|Runner on first, one out.|",
+        "|46% → 28%|2nd biggest|Top of the 1st, tied 0–0|Gus gets the out.|Double play.|That&#39;s three outs.|",
+        "|28% → 0%|biggest|Bottom of the 1st, down 0–1|Dee hits a home run.|A run scores.|It&#39;s a walk-off!|",
+      )
+    )
+    expect words.ends_with("rules and 5 plays in 2 games. A tie counts as half a win.")
+  })
+}
+
 test "a wrong record exits with 1, and a wrong file with 2" with scenarios {
   with_tool(() => {
     write_file("wrong.csv", two_games.replace("error,1,1,0", "error,1,1,1"))

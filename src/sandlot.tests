@@ -18,8 +18,9 @@ pub const youth_rules = Rules {
 // inning.
 pub data Style { walks: F64 = 0.2, time_limit: F64 = 0.0 }
 
-// `finals` has each game's away and home runs.
-pub data Season { csv: Text, finals: List<(Int, Int)> }
+// `finals` has each game's away and home runs, and `line_scores` each team's in every half-inning
+// that it batted in.
+pub data Season { csv: Text, finals: List<(Int, Int)>, line_scores: List<[List<Int>; 2]> }
 
 table Club | title: Str | roster: Str {
   otters   | "Otters"   | "Maya Theo Priya Jonah Luz Kenji Ada Omar Wren"
@@ -110,11 +111,12 @@ fn Field.bat(edit self, edit rng: random.Rng, batter: Str, style: Style) -> Text
   name
 }
 
-// `clubs`, `score` and `turns` have the away team and then the home team.
+// `clubs`, `score`, `line_score` and `turns` have the away team and then the home team.
 type Match {
   id: Text,
   clubs: [Club; 2],
   score: [Int; 2] = [0, 0],
+  line_score: [List<Int>; 2] = [[], []],
   turns: [Int; 2] = [0, 0],
   csv: Text = "",
 }
@@ -155,6 +157,8 @@ fn Match.play_half(
     }
 
     @score[team] += min(field.runs, allowed)
+    @line_score[team].grow_to(inning, 0)
+    @line_score[team][inning - 1] += min(field.runs, allowed)
     allowed -= field.runs
 
     half = if team == 0 { "top" } else { "bottom" }
@@ -185,6 +189,7 @@ pub fn season(
   style: Style = Style {},
 ) -> Season {
   var rng = random.new(seed), finals = List<(Int, Int)>()
+  var line_scores = List<[List<Int>; 2]>()
   var csv = "game,away,home,inning,half,play,outs,bases,runs,batter,runner,pitcher,fielder\n"
   for number in 0..count {
     clubs = [Club.all[number % 4], Club.all[(number + 1 + number / 4 % 3) % 4]]
@@ -192,9 +197,10 @@ pub fn season(
     game.play(edit rng, rules, style)
     csv.add(game.csv)
     finals.push((game.score[0], game.score[1]))
+    line_scores.push(game.line_score)
   }
 
-  Season { csv, finals }
+  Season { csv, finals, line_scores }
 }
 
 // Returns a made-up season as the program reads it.
