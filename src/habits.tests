@@ -17,6 +17,56 @@ test "one fluke barely moves a situation, and a thousand sightings decide it" {
   expect chance_after([(loaded, :home_run, grand_slam, 1000)], grand_slam) > 0.95
 }
 
+// Returns how much of the chance moves from some plays to others.
+fn shift(before: Weights, after: Weights) -> F64 {
+  after.map((move, chance) => max(chance - (before.get(move) else 0.0), 0.0)).sum()
+}
+
+fn possible_sightings(diamond: Diamond) -> List<Sighting> {
+  var found = List<Sighting>()
+  for kind in Kind.all {
+    for number in 0..160 {
+      move = Move { outs: number / 40, bases: number % 8, runs: number / 8 % 5 }
+      if diamond.impossibility(kind, move) is none { found.push(Sighting { diamond, kind, move }) }
+    }
+  }
+
+  found
+}
+
+// `history` and `fluke` pick from all the plays that a record may have, however odd.
+test "no one play, anywhere, moves more than 2.5% of any situation's chances" (
+  history: List<(Diamond, u16)>,
+  fluke: (Diamond, u16),
+) {
+  var before = Map<Sighting, Int>(), after = Map<Sighting, Int>()
+  for index, (diamond, pick) in [fluke] + history {
+    choices = possible_sightings(diamond)
+    seen = choices[Int(pick) % choices.size]
+    after.increment(seen)
+    if index > 0 { before.increment(seen) }
+  }
+
+  for diamond in plays.all_diamonds() {
+    expect shift(learn_diamond(diamond, before), learn_diamond(diamond, after)) < 0.025
+  }
+}
+
+test "every play of every game counts toward its own situation" {
+  season = sandlot.played(3, 200)
+  habits = learn(season)
+  played = season.flat_map(game => game.plays)
+  for diamond in plays.all_diamonds() {
+    made = played.filter(play => play.before.diamond == diamond).map(play => play.move)
+
+    // Its own plays count in full, beside 40 borrowed ones.
+    for move in Set.of(made) {
+      count = F64(made.count(other => other == move))
+      expect count < (habits.next_moves(diamond).get(move) else 0.0) * F64(made.size + 40) + 1e-9
+    }
+  }
+}
+
 test "an unseen situation borrows from the same runners before it borrows from others" {
   one_on = Diamond { outs: 0, bases: 1 }
   walks = (one_on, Kind.walk, Move { outs: 0, bases: 3, runs: 0 }, 1000)

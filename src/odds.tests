@@ -1,4 +1,5 @@
 import ./games { Game }
+import ./records
 import ./sandlot { youth_rules }
 
 fn odds_for(season: [Game], rules: Rules = youth_rules) -> Odds {
@@ -126,6 +127,28 @@ test "a deficit beyond the cap is hopeless, unless the last inning is open" {
   expect capped.at(opening_at(6, :home, 5, 0)) > 0
   expect odds_for(season).at(opening_at(6, :home, 6, 0)) > 0
   expect capped.at(opening_at(1, :home, 100_000, 0)) == 0
+}
+
+// Every situation borrows a little of the fluke, so its effect adds up over a rally.
+test "a grand slam or a triple play moves no chance of winning by more than a few points" {
+  (other_games, most) = each((0, 60_000), (12, 25_000))
+  others = sandlot.played(5, other_games)
+  header = "game,away,home,inning,half,play,outs,bases,runs\n"
+  walks = ["1", "12", "123"].map(bases => "g,A,B,1,top,walk,0,{bases},0\n").join("")
+  fluke = "g,A,B,1,top,{each("home_run,0,,4", "groundout,3,,0")}\n"
+  called = "g,A,B,,,called,,,\n"
+  [before, after] = [header + walks + called, header + walks + fluke + called].map(text => {
+    odds_for(others + records.read([records.File { name: "a.csv", text }], youth_rules))
+  }) else panic("there are two")
+
+  for diamond in plays.all_diamonds() {
+    for inning in 1..=7 {
+      for away in 0..=12 {
+        now = Situation { ..opening_at(inning, :home, away, 6), diamond }
+        expect (after.at(now) - before.at(now)).abs() < most
+      }
+    }
+  }
 }
 
 test "a league with more walks has more comebacks" {
