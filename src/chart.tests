@@ -164,16 +164,17 @@ test "the whole picture names only players whose good play helped their own team
   side: Side,
 ) {
   // Every name in the records is made different, and says which play and role it's from.
-  rows = sandlot.season(seed, 1).csv.lines()
+  rules = league.Rules { innings: each(1, 6) }  // A steal is seldom among a long game's swings.
+  rows = sandlot.season(seed, 1, rules).csv.lines()
   var text = "{rows[0]}\n"
   for index, row in rows[1..] {
     names = ["batter", "runner", "pitcher", "fielder"].map(role => "#{role}{index}#")
     text.add("{row.split(',').list()[..9].join(",")},{names.join(",")}\n")
   }
 
-  season = records.read([records.File { name: "a.csv", text }], youth_rules)
-  svg = chart_of(season, side).0
-  home_steps = chart_of(season, :home).1
+  season = records.read([records.File { name: "a.csv", text }], rules)
+  svg = chart_of(season, side, rules).0
+  home_steps = chart_of(season, :home, rules).1
   for index, row in rows[1..] {
     cells = row.split(',').list()
     gain = home_steps[index].swing() * if cells[4] == "bottom" { 1 } else { -1 }
