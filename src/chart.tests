@@ -190,6 +190,13 @@ test "the whole picture names only players whose good play helped their own team
   }
 }
 
+test "a line that never moves is drawn with no cards" {
+  season = sandlot.played(1, 1)
+  flat = chart_of(season, :home).1.map(step => Step { ..step, before: 500_000, after: 500_000 })
+  svg = draw(season[0], :home, flat, season)
+  expect jump_xs(svg).size == flat.size and not svg.contains("biggest")
+}
+
 test "a name can't add markup, or a character that XML forbids" {
   text = sandlot.season(1, 1).csv.replace("Otters", "<b>&\u{1}\u{ffff}")
   svg = chart_of(records.read([records.File { name: "a.csv", text }], youth_rules), :away).0

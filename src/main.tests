@@ -96,6 +96,28 @@ test "the visitors' chart tells the game from their side" with scenarios {
   })
 }
 
+test "going on where games are often called is a step of its own, and can get a caption"
+    with scenarios {
+  first_inning = ["top,home_run,0,,1"]
+    + ["top", "bottom"].flat_map(half => [1, 2, 3].map(outs => "{half},strikeout,{outs},,0"))
+  var text = "game,away,home,inning,half,play,outs,bases,runs\n"
+  for game in 1..=20 {
+    for row in first_inning { text.add("{game},Otters,Herons,1,{row}\n") }
+    if game == 1 { text.add("1,Otters,Herons,2,top,walk,0,1,0\n") }
+    text.add("{game},Otters,Herons,,,called,,,\n")
+  }
+
+  with_tool(() => {
+    write_file("league.json", `{"innings": 6}`)
+    write_file("plays.csv", text)
+    listing = run_command("plays -r league.json plays.csv --game 1").stdout
+    expect listing.lines()[8].words().list().join(" ").starts_with("top 2 (play goes on) 1 0 ")
+    words = words_on(run_command("chart -r league.json plays.csv --game 1").stdout)
+    expect words.contains("|Top of the 2nd, down 0–1|Play goes on.|")
+    expect words.contains("|Top of the 2nd, down 0–1|The game is called.|The score stands.|")
+  })
+}
+
 test "a wrong record exits with 1, and a wrong file with 2" with scenarios {
   with_tool(() => {
     write_file("wrong.csv", two_games.replace("error,1,1,0", "error,1,1,1"))
@@ -107,6 +129,7 @@ test "a wrong record exits with 1, and a wrong file with 2" with scenarios {
     write_file("wrong.json", `{"innings": 0}`)
     expect run_command("games -r wrong.json plays.csv")
       == refused(2, `wrong.json: "innings": must be 1 to 99`)
+    expect run_command("chart -r league.json plays.csv").exit_code == 2
     expect run_command("--help").stdout.contains("usage")
   })
 }

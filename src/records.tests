@@ -38,6 +38,7 @@ test "each bad cell is named, with its line" {
     ("1,top,walk", "2,top,walk", "by the league's rules, the game is in the top of the 1st"),
     ("top,walk", "middle,walk", "`half` must be top or bottom"),
     ("walk,1,1,0", "walk,4,1,0", "`outs` must be 0 to 3"),
+    ("walk,1,1,0", "walk,0,1,0", "there are fewer outs than before this play"),
     ("walk,1,1,0", "walk,1,4,0", "`bases` must be blank, 1, 2, 3, 12, 13, 23 or 123"),
     ("walk,1,1,0", "walk,1,1,5", "`runs` must be 0 to 4"),
     ("walk,1,1,0", "walk,1,1,-1", "`runs` must be a number"),
@@ -46,6 +47,12 @@ test "each bad cell is named, with its line" {
   )
 
   expect problems(header + walk_off.replace(good, bad)) == ["a.csv:3: {message}"]
+}
+
+test "a game needs an id, and a play before it's called" {
+  expect problems(header + walk_off.replace("g1", "")) == ["a.csv:2: `game` is blank"]
+  expect problems(header + "g1,Otters,Herons,,,called,,,,\n")
+    == ["a.csv:2: a game can't be called before its first play"]
 }
 
 test "an unknown play gets the list of known ones" {
