@@ -36,6 +36,12 @@ test "a good play is told with its player" {
     == "Fin gets the out. Double play. That's three outs."
 }
 
+test "a play that ends the game says how" {
+  play = play_of(:groundout, 0, Move { outs: 1, bases: 0, runs: 0 })
+  expect aftermath(Play { ..play, next: :over(:mercy) }) == "The mercy rule ends it."
+  expect aftermath(Play { ..play, next: :over(:played_out) }) == "That's the game."
+}
+
 test "a play that went badly for its player is told with no name" {
   expect told(play_of(:single, 2, Move { outs: 1, bases: 1, runs: 0 }), -1)
     == "A single. A runner is out. Runner on first, two out."

@@ -65,6 +65,26 @@ test "the drawn line has every step, and ends at the final score's result" (seed
   expect svg.contains([">Loss<", ">Tie<", ">Win<"][1 + margin_of_win.sign()])
 }
 
+test "the axis is evenly labeled, and the shading is in the color of the team that's favored" {
+  svg = chart_of(sandlot.played(1, 1), each(Side.all)).0
+  axis = labels(svg)
+    .filter(item => item.color == muted and item.text.ends_with("%"))
+    .sorted_by(item => item.y)
+  expect axis.map(item => item.text) == ["100%", "75%", "50%", "25%", "0%"]
+  for place, item in axis { expect item.y == axis[0].y + plot_height * F64(place) / 4.0 }
+
+  even = axis[2].y - 5.0
+  shades = svg.lines().filter(row => row.contains("fill-opacity"))
+  expect shades.map(shade => between(shade, "fill='", "'")) == [ahead, behind]
+  for place, shade in shades {
+    ys = between(shade, "d='", "'")
+      .split('V')
+      .list()[1..]
+      .map(command => number(command.cut('H').0))
+    expect ys.all(y => if place == 0 { y <= even } else { y >= even })
+  }
+}
+
 test "every inning that was played is labeled, and every other one is shaded" (seed: u64) {
   season = sandlot.played(seed, 1, style: sandlot.Style { time_limit: 0.3 })
   svg = chart_of(season, :home).0

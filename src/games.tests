@@ -36,6 +36,13 @@ test "nothing can follow the end of a game" {
   expect game.how_it_ended() == "walk-off in the 1st"
 }
 
+test "a game that ends by the mercy rule says so" {
+  var book = Scorebook(Rules { innings: 6, mercy: [league.Mercy { lead: 1, after_inning: 1 }] })
+  book.strike_out_side(top)
+  book.add(homer(bottom))
+  expect book.finish("g", teams).how_it_ended() == "mercy rule in the 1st"
+}
+
 test "a game that stops short has to be called" {
   var book = Scorebook(one_inning)
   expect book.call() fails :not_started
