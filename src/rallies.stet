@@ -24,9 +24,11 @@ pub fn Rallies.new(habits: Habits) -> Rallies {
 
   // A play scores, or else leads to a later diamond. So in this order, all that follows is known.
   for runs in 0..longest {
+    // No diamond loses its list. The prover finds this by itself, but only after a long search.
     invariant every diamond: Diamond { rallies.by_diamond.has(diamond) }
 
     for diamond in reverse diamonds {
+      // The same holds within each pass.
       invariant every known: Diamond { rallies.by_diamond.has(known) }
 
       var total = 0.0

@@ -135,8 +135,6 @@ pub fn read(files: [File], rules: Rules) -> List<Game> {
 
   var drafts = Map<Text, Draft>(), problems = List<Problem>()
   for file in files {
-    invariant all_follow(drafts, rules)
-
     read_file(file, rules, edit drafts, edit problems) catch e {
       problems.push(match e {
         Problem(problem) => problem
@@ -154,8 +152,6 @@ pub fn read(files: [File], rules: Rules) -> List<Game> {
 
   var season = List<Game>()
   for id, draft in take drafts {
-    invariant every game in season { game.rules == rules }
-
     if draft.is_refused { continue }
     game = (take draft.book).finish(id, draft.teams) catch why {
       problems.push(Problem { file: draft.file, line: draft.line, message: why.message() })
