@@ -118,6 +118,28 @@ test "going on where games are often called is a step of its own, and can get a 
   })
 }
 
+test "stopping a game that's out of reach doesn't put a close one at risk of being called"
+    with scenarios {
+  // Under a cap of 1, the Otters' two runs can't be matched in the one inning that's left.
+  var text = "game,away,home,inning,half,play,outs,bases,runs\n"
+  for (game, innings) in [("lopsided", 2), ("close", 3)] {
+    for inning in 1..=innings {
+      outs = [1, 2, 3].map(count => "strikeout,{count},,0")
+      top: List<Text> = if game == "lopsided" or inning == 1 { ["home_run,0,,1"] } else { outs }
+      for row in top { text.add("{game},Otters,Herons,{inning},top,{row}\n") }
+      for row in outs { text.add("{game},Otters,Herons,{inning},bottom,{row}\n") }
+    }
+  }
+
+  with_tool(() => {
+    write_file("league.json", `{"innings": 3, "run_cap": 1}`)
+    write_file("plays.csv", text + "lopsided,Otters,Herons,,,called,,,\n")
+    listing = run_command("plays -r league.json plays.csv --game close").stdout
+    expect listing.ends_with("Otters 1, Herons 0 (3 innings)\n")
+    expect not listing.contains("play goes on")
+  })
+}
+
 test "a wrong record exits with 1, and a wrong file with 2" with scenarios {
   with_tool(() => {
     write_file("wrong.csv", two_games.replace("error,1,1,0", "error,1,1,1"))
