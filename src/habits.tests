@@ -1,3 +1,4 @@
+import ./league { Rules, Situation }
 import ./sandlot
 
 const loaded = Diamond { outs: 1, bases: 7 }
@@ -105,4 +106,65 @@ test "a time limit is learned from the games that were called" {
   // The only game is called after the 4th.
   expect learn(sandlot.played(1, 1, style: sandlot.Style { time_limit: 1.0 })).call_chance(4)
     == 1.0 / 6.0
+}
+
+// Plays on with a home run for every batter of the team that's behind, and an out for the other's.
+fn is_still_open(rules: Rules, now: Situation) -> Bool {
+  lead = now.score.home - now.score.away
+  if lead == 0 { return true }
+  move = if (now.half.batting == :home) == (lead < 0) {
+    Move { outs: 0, bases: 0, runs: 1 }
+  } else {
+    Move { outs: 1, bases: 0, runs: 0 }
+  }
+
+  match rules.after(now, move) {
+    (_, :same_half(later) | :next_half(later)) => is_still_open(rules, later)
+    (score, :over(_)) => score.home == score.away
+  }
+}
+
+// Returns the game as it would be if it were called after its first `count` plays.
+fn called_after(game: Game, count: Int, rules: Rules) -> Game {
+  var book = games.Scorebook(rules)
+  for play in game.plays[..count] {
+    book.add(games.Entry {
+      half: play.before.half,
+      kind: play.kind,
+      outs: play.before.diamond.outs + play.move.outs,
+      bases: play.move.bases,
+      runs: play.move.runs,
+    })
+  }
+
+  book.call()
+  book.finish(game.id, game.teams)
+}
+
+test "a call is learned from just when the game could still have been won or tied by either team" (
+  seed: u64,
+  small: sandlot.SmallRules,
+) {
+  rules = small.rules()
+  game = sandlot.played(seed, 1, rules)[0]
+  for count in 1..game.plays.size {
+    is_learned = not learn_calls([called_after(game, count, rules)]).is_empty()
+    expect (count, is_learned) == (count, is_still_open(rules, game.plays[count].before))
+  }
+}
+
+test "it changes no chance of a call whether a league plays out its hopeless games" (
+  seed: u64,
+  small: sandlot.SmallRules,
+) {
+  rules = Rules { ..small.rules(), innings: 7 }  // Time runs out only after the 4th.
+  season = sandlot.played(seed, 12, rules, sandlot.Style { time_limit: 0.3 })
+  stopped = season.map(game => {
+    match game.plays.find_where(play => not is_still_open(rules, play.before)) {
+      some(count) => called_after(game, count, rules)
+      none => game
+    }
+  })
+
+  expect learn_calls(stopped) == learn_calls(season)
 }
