@@ -28,6 +28,8 @@
 - Being out of reach under the cap doesn't end a game. A league that stops there adds a `called` row.
 - A game that's called during an inning is learned as called after it. Five games that went on are
   added to each inning's count, so one rainy day doesn't make a habit.
+- Once the team that's behind can't even tie, under the cap and the mercy rule, a game no longer
+  counts toward how often games are called, whether it's stopped or played out.
 - Being called, or going on where games are often called, is a step of its own, and can get a caption.
 - The game that's charted is among those learned from.
 - The chances suppose that no rally goes past 60 more runs. A real one still counts in full.

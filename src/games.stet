@@ -110,7 +110,7 @@ pub type Scorebook { pub readonly rules: Rules, plays: List<Play>, score: Score,
 
 // A game that has ended. Only these are charted or learned from.
 pub type Game {
-  pub readonly rules: ProofOnly<Rules>,
+  pub readonly rules: Rules,
   pub readonly id: Text,
   pub readonly teams: Teams,
   pub readonly plays: List<Play>,
@@ -190,7 +190,7 @@ pub fn Scorebook.finish(take self, id: Str, teams: Teams) -> Game {
 
   :over(ending) = @next else fail Refusal.not_over
   if @plays.is_empty() { fail Refusal.not_started }
-  Game { rules: proof_only(@rules), id, teams, plays: @plays, score: @score, ending }
+  Game { rules: @rules, id, teams, plays: @plays, score: @score, ending }
 }
 
 pub fn Game.last_half(self) -> HalfInning { @plays[@plays.size - 1].before.half }

@@ -3,7 +3,7 @@
 // A situation's own plays are mixed with some borrowed ones, so its own count for more as there
 // come to be more of them. It borrows from the same runners with other outs. Those plays are mixed
 // in the same way with the kinds of play made with other runners on, and those with a rough guess.
-import ./games { Game }
+import ./games { Game, Play }
 import ./plays { Diamond, Kind, Move }
 import ./textbook
 
@@ -25,19 +25,33 @@ pub fn Habits.next_moves(self, diamond: Diamond) -> read Weights {
   @chances.get(diamond) else panic("every diamond has been learned")
 }
 
-// Returns the chance that a game which the rules would continue is called after this inning.
+// Returns the chance that a game which is still in doubt is called after this inning.
 pub fn Habits.call_chance(self, inning: Int) -> F64 { @call_chances.get(inning) else 0.0 }
 
-// A game that's called during an inning counts as called after it.
+// Says whether the rules would have the game go on after this play, with its result still in doubt.
+fn is_open_after(game: Game, play: Play) -> Bool {
+  play.next is :same_half(now) | :next_half(now) and not game.rules.is_out_of_reach(now)
+}
+
+// A game that's called during an inning counts as called after it. One that's out of reach doesn't
+// count either way, since a league may stop those and still play every close game out.
 fn learn_calls(season: [Game]) -> Map<Int, F64> {
-  var calls = Map<Int, Int>()
+  var calls = Map<Int, Int>(), went_on = Map<Int, Int>()
   for game in season {
-    if game.ending == :called { calls.increment(game.last_half().inning) }
+    for index, play in game.plays {
+      inning = play.before.half.inning
+      if game.plays.get(index + 1) is some(following) {
+        if following.before.half.inning > inning and is_open_after(game, play) {
+          went_on.increment(inning)
+        }
+      } else if is_open_after(game, play) {
+        calls.increment(inning)
+      }
+    }
   }
 
   Map.of_pairs(calls.map((inning, called) => {
-    went_on = season.count(game => game.last_half().inning > inning) + borrowed_games
-    (inning, F64(called) / F64(called + went_on))
+    (inning, F64(called) / F64(called + (went_on.get(inning) else 0) + borrowed_games))
   }))
 }
 

@@ -108,6 +108,25 @@ pub fn Rules.ending_after(self, half: HalfInning, lead: Int) -> Ending? {
   if @is_mercy(half.inning, lead.abs()) { :mercy } else { none }
 }
 
+// Says whether the team that's behind would lose even if it reached the cap in every turn at bat
+// that it has left, and gave up no more runs.
+pub fn Rules.is_out_of_reach(self, now: Situation) -> Bool {
+  trailing: Side = if now.score.lead() > 0 { :away } else { :home }
+  var deficit = now.score.lead().abs(), half = now.half
+  while deficit > 0 {
+    if half.batting == trailing {
+      cap = @cap_in(half.inning) else return false
+      deficit -= if half == now.half { cap - now.half_runs } else { cap }
+    }
+
+    lead = if trailing == :away { deficit } else { -deficit }
+    if deficit > 0 and @ending_after(half, lead) is not none { return true }
+    half = half.next()
+  }
+
+  false
+}
+
 pub fn Rules.opening_diamond(self, inning: Int) -> Diamond {
   if inning <= @innings { return Diamond { outs: 0, bases: 0 } }
   bases: Bases = plays.parse_bases(@extra_innings_bases) else panic("its type has checked it")
