@@ -55,6 +55,13 @@ test "a game needs an id, and a play before it's called" {
     == ["a.csv:2: a game can't be called before its first play"]
 }
 
+test "a `called` row can't bring in runs, or be in an inning that the plays never reached" {
+  homer = "g1,Otters,Herons,1,top,home_run,0,,1,Ana\n"
+  called = each("g1,Otters,Herons,,,called,,,2,\n", "g1,Otters,Herons,5,bottom,called,,,,\n")
+  [problem] = problems(header + homer + called) else panic("it should have one problem")
+  expect problem.starts_with("a.csv:3: a `called` row ")
+}
+
 test "an unknown play gets the list of known ones" {
   expect problems(header + walk_off.replace("walk", "stroll"))[0].contains("one of single, double,")
 }
