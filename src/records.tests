@@ -113,6 +113,37 @@ test "a game is refused if any half-inning's last play is lost or repeated" (
   }
 }
 
+// The row takes some of its cells from a later play, as if the plays between them were lost.
+test "a `called` row is accepted just when all that it says is true of the game" (
+  seed: u64,
+  lost: u8,
+  is_filled: [Bool; 5],
+) {
+  rules = Rules { innings: 2, run_cap: 3, extra_innings: 0 }
+  rows = sandlot.season(seed, 1, rules).csv.lines()
+
+  // Each has a row's inning, half, outs, bases and runs.
+  cells = rows.map(row => [3, 4, 6, 7, 8].map(column => "{row.split(',').list()[column]}"))
+  for last in 1..rows.size - 1 {
+    later = cells[min(last + Int(lost % 8), rows.size - 1)]
+    said = List.filled_by(5, place => if is_filled[place] { later[place] } else { "" })
+    called = "1,Otters,Herons,{said[0]},{said[1]},called,{said[2..].join(",")},,,,"
+    text = "{rows[..last + 1].join("\n")}\n{called}\n"
+
+    // Between half-innings, the game is as much in the next one as in the last.
+    var truths: List<List<Text>> = [cells[last][..4] + ["0"]]
+    if cells[last + 1][1] != cells[last][1] { truths.push(cells[last + 1][..2] + ["0", "", "0"]) }
+    is_true =
+      truths.any(truth => [0, 1, 2, 3, 4].all(at => said[at] == "" or said[at] == truth[at]))
+
+    refused_at = read([File { name: "a.csv", text }], rules).map(_ => 0) catch e {
+      e.problems.map(problem => Int(problem.line))
+    }
+
+    expect (called, refused_at) == (called, [if is_true { 0 } else { last + 2 }])
+  }
+}
+
 test "a file that isn't a table of plays is refused" {
   expect problems("game,away\n") == ["a.csv:1: there's no column named `home`"]
   expect problems("") == ["a.csv:1: there's no column named `game`"]
