@@ -17,6 +17,23 @@ pub data Entry {
   players: Players = Players {},
 }
 
+// Where a scorer says that a game was called. Any of it may be left out.
+pub data Call {
+  inning: league.Positive? = none,
+  batting: Side? = none,
+  outs: OutsMade? = none,
+  bases: Bases? = none,
+  runs: PlayRuns? = none,
+}
+
+fn Call.fits(self, half: HalfInning, outs: Int, bases: Bases) -> Bool {
+  (@inning is none or @inning == half.inning)
+    and (@batting is none or @batting == half.batting)
+    and (@outs is none or @outs == outs)
+    and (@bases is none or @bases == bases)
+    and @runs is none | some(0)
+}
+
 // `runs` is how many of the move's runs counted, and `score` includes them.
 pub data Play {
   before: Situation,
@@ -44,6 +61,7 @@ pub type Refusal =
   | outs_went_down
   | already_over(Score)
   | not_started
+  | called_elsewhere(last: HalfInning)
   | not_over
 
 pub fn Refusal.message(self) -> Text {
@@ -53,6 +71,7 @@ pub fn Refusal.message(self) -> Text {
     :outs_went_down => "there are fewer outs than before this play"
     :already_over(score) => "the game was already over, at {score.away}-{score.home}"
     :not_started => "a game can't be called before its first play"
+    :called_elsewhere(last) => "a `called` row can't add runs or differ from the last play, in the {last.label()}. Add any missing plays, or leave its cells blank"
     :not_over => "the game isn't over. If it was stopped here, add a row whose play is `called`"
   }
 }
@@ -178,9 +197,16 @@ pub fn Scorebook.add(edit self, entry: Entry) {
 }
 
 // Ends the game as it stands, as an umpire does for time, rain or darkness.
-pub fn Scorebook.call(edit self) {
-  _ = @situation()
-  if @plays.is_empty() { fail Refusal.not_started }
+pub fn Scorebook.call(edit self, call: Call = Call {}) {
+  now = @situation()
+  last = @plays.last() else fail Refusal.not_started
+
+  // Between half-innings, a scorer may write either the one that ended or the one that was next.
+  if not call.fits(last.before.half, last.before.diamond.outs + last.move.outs, last.move.bases)
+      and not call.fits(now.half, now.diamond.outs, now.diamond.bases) {
+    fail Refusal.called_elsewhere(last.before.half)
+  }
+
   @next = :over(:called)
 }
 

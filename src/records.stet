@@ -1,9 +1,9 @@
 // Reads play records, which are CSV files with a row for each play.
 import csv
 import unicode
-import ./games { Entry, Game, Players, Refusal, Scorebook, Teams }
+import ./games { Call, Entry, Game, Players, Refusal, Scorebook, Teams }
 import ./league { HalfInning, Rules, Side }
-import ./plays { Kind, OutsMade, PlayRuns }
+import ./plays { Bases, Kind, OutsMade, PlayRuns }
 
 const required_columns: List<Text> = [
   "game", "away", "home", "inning", "half", "play", "outs", "bases", "runs",
@@ -34,26 +34,46 @@ fn play_name(row: csv.Reader) -> Text {
   cell(row, "play").lower_ascii().replace(" ", "_").replace("'", "").replace("’", "")
 }
 
-fn read_half(row: csv.Reader) -> HalfInning {
-  inning = league.Positive.of(number(row, "inning"))
-    else fail BadRow { message: "`inning` starts at 1" }
+fn read_inning(row: csv.Reader) -> league.Positive {
+  league.Positive.of(number(row, "inning")) else fail BadRow { message: "`inning` starts at 1" }
+}
+
+fn read_batting(row: csv.Reader) -> Side {
   name = cell(row, "half").lower_ascii()
-  batting = Side.all.first_where(side => side.half_name() == name)
+  Side.all.first_where(side => side.half_name() == name)
     else fail BadRow { message: "`half` must be top or bottom" }
-  HalfInning { inning, batting }
+}
+
+fn read_outs(row: csv.Reader) -> OutsMade {
+  OutsMade.of(number(row, "outs")) else fail BadRow { message: "`outs` must be 0 to 3" }
+}
+
+fn read_bases(row: csv.Reader) -> Bases {
+  plays.parse_bases(cell(row, "bases"))
+    else fail BadRow { message: "`bases` must be blank, 1, 2, 3, 12, 13, 23 or 123" }
+}
+
+fn read_runs(row: csv.Reader) -> PlayRuns {
+  PlayRuns.of(number(row, "runs")) else fail BadRow { message: "`runs` must be 0 to 4" }
+}
+
+fn read_call(row: csv.Reader) -> Call {
+  Call {
+    inning: if cell(row, "inning").is_empty() { none } else { read_inning(row) },
+    batting: if cell(row, "half").is_empty() { none } else { read_batting(row) },
+    outs: if cell(row, "outs").is_empty() { none } else { read_outs(row) },
+    bases: if cell(row, "bases").is_empty() { none } else { read_bases(row) },
+    runs: if cell(row, "runs").is_empty() { none } else { read_runs(row) },
+  }
 }
 
 fn read_entry(row: csv.Reader) -> Entry {
-  half = read_half(row)
+  half = HalfInning { inning: read_inning(row), batting: read_batting(row) }
   kind = Kind.from_name(play_name(row)) else {
     known = Kind.all.map(each_kind => each_kind.name).join(", ")
     fail BadRow { message: "`play` must be one of {known}, or called" }
   }
 
-  outs = OutsMade.of(number(row, "outs")) else fail BadRow { message: "`outs` must be 0 to 3" }
-  runs = PlayRuns.of(number(row, "runs")) else fail BadRow { message: "`runs` must be 0 to 4" }
-  bases = plays.parse_bases(cell(row, "bases"))
-    else fail BadRow { message: "`bases` must be blank, 1, 2, 3, 12, 13, 23 or 123" }
   players = Players {
     batter: cell(row, "batter"),
     runner: cell(row, "runner"),
@@ -61,7 +81,7 @@ fn read_entry(row: csv.Reader) -> Entry {
     fielder: cell(row, "fielder"),
   }
 
-  Entry { half, kind, outs, bases, runs, players }
+  Entry { half, kind, outs: read_outs(row), bases: read_bases(row), runs: read_runs(row), players }
 }
 
 fn read_teams(row: csv.Reader) -> Teams {
@@ -83,7 +103,7 @@ fn Draft.add(edit self, row: csv.Reader) {
   }
 
   {
-    if play_name(row) == "called" { @book.call() } else { @book.add(read_entry(row)) }
+    if play_name(row) == "called" { @book.call(read_call(row)) } else { @book.add(read_entry(row)) }
   } catch Refusal(why) {
     fail BadRow { message: why.message() }
   }
