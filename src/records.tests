@@ -31,6 +31,12 @@ test "a spreadsheet's capitals, spaces, line endings and empty rows are accepted
   expect read_text(text)[0].final_score() == "Otters 1, Herons 0"
 }
 
+test "two columns of notes may have the same heading" {
+  text = "game,away,home,inning,half,play,outs,bases,runs,Notes,{each("Notes", "notes")}\n"
+    + "g1,Otters,Herons,1,top,home_run,0,,1,wow,far\ng1,Otters,Herons,,,called,,,,rain,\n"
+  expect problems(text) == []
+}
+
 test "each bad cell is named, with its line" {
   (good, bad, message) = each(
     ("1,top,walk", "0,top,walk", "`inning` starts at 1"),
