@@ -37,6 +37,30 @@ test "two columns of notes may have the same heading" {
   expect problems(text) == []
 }
 
+test "other columns change nothing, whatever they're called and wherever they are" (
+  others: List<(u8, u8, Text)>,
+) {
+  var rows = csv.rows(header + walk_off, ',')
+  for (place, heading, text) in others {
+    at = Int(place) % (rows[0].size + 1)
+    name = ["", " ", "#", "Notes", "notes ", "runs batted in"][heading % 6]
+    for index, edit row in rows {
+      row.insert(at, if index == 0 { name } else { text })
+    }
+  }
+
+  var sheet = csv.Writer.for_programs(',')
+  for row in rows { sheet.write_row(row) }
+  expect read_text(sheet.take_text()).map(game => game.plays)
+    == [read_text(header + walk_off)[0].plays]
+}
+
+test "a column that's read can't be there twice" {
+  heading = each(header.trim().split(',').list() + ["runner", "pitcher", "fielder"])
+  text = "{header.trim()},runner,pitcher,fielder, {heading.upper_ascii()}\n"
+  expect problems(text)[0].starts_with("a.csv:1: two columns ")
+}
+
 test "each bad cell is named, with its line" {
   (good, bad, message) = each(
     ("1,top,walk", "0,top,walk", "`inning` starts at 1"),
@@ -154,6 +178,8 @@ test "a file that isn't a table of plays is refused" {
   expect problems("game,away\n") == ["a.csv:1: there's no column named `home`"]
   expect problems("") == ["a.csv:1: there's no column named `game`"]
   expect problems(header + "g1,Otters\n")[0].starts_with("a.csv:2: ")
+  expect problems(header + walk_off.replace(`"`, ""))
+    == ["a.csv:5: a row has a different number of cells than the header"]
 }
 
 test "damaged records are read or refused, and never panic" (position: u16, new_byte: u8?) {
