@@ -9,6 +9,8 @@ const required_columns: List<Text> = [
   "game", "away", "home", "inning", "half", "play", "outs", "bases", "runs",
 ]
 
+const name_columns: List<Text> = ["batter", "runner", "pitcher", "fielder"]
+
 pub data File { name: Text, text: Text }
 pub data Problem { file: Text, line: Int, message: Text }
 
@@ -22,42 +24,47 @@ data BadRow { message: Text }
 // A game's rows so far. `file` and `line` say where the latest was.
 type Draft { teams: Teams, book: Scorebook, file: Text, line: Int, is_refused: Bool = false }
 
-// A column that the file lacks reads as blank.
-fn cell(row: csv.Reader, column: Str) -> Text { unicode.words(row.get(column) else "").join(" ") }
+data Row { columns: [Text], cells: [Text] } where columns.size == cells.size
 
-fn number(row: csv.Reader, column: Str) -> Int {
+// A column that the file lacks reads as blank.
+fn cell(row: Row, column: Str) -> Text {
+  index = row.columns.find_where(name => name == column) else return ""
+  unicode.words(row.cells[index]).join(" ")
+}
+
+fn number(row: Row, column: Str) -> Int {
   cell(row, column).parse_digits(10) else fail BadRow { message: "`{column}` must be a number" }
 }
 
 // Accepts "Fielder's choice" as well as "fielders_choice".
-fn play_name(row: csv.Reader) -> Text {
+fn play_name(row: Row) -> Text {
   cell(row, "play").lower_ascii().replace(" ", "_").replace("'", "").replace("’", "")
 }
 
-fn read_inning(row: csv.Reader) -> league.Positive {
+fn read_inning(row: Row) -> league.Positive {
   league.Positive.of(number(row, "inning")) else fail BadRow { message: "`inning` starts at 1" }
 }
 
-fn read_batting(row: csv.Reader) -> Side {
+fn read_batting(row: Row) -> Side {
   name = cell(row, "half").lower_ascii()
   Side.all.first_where(side => side.half_name() == name)
     else fail BadRow { message: "`half` must be top or bottom" }
 }
 
-fn read_outs(row: csv.Reader) -> OutsMade {
+fn read_outs(row: Row) -> OutsMade {
   OutsMade.of(number(row, "outs")) else fail BadRow { message: "`outs` must be 0 to 3" }
 }
 
-fn read_bases(row: csv.Reader) -> Bases {
+fn read_bases(row: Row) -> Bases {
   plays.parse_bases(cell(row, "bases"))
     else fail BadRow { message: "`bases` must be blank, 1, 2, 3, 12, 13, 23 or 123" }
 }
 
-fn read_runs(row: csv.Reader) -> PlayRuns {
+fn read_runs(row: Row) -> PlayRuns {
   PlayRuns.of(number(row, "runs")) else fail BadRow { message: "`runs` must be 0 to 4" }
 }
 
-fn read_call(row: csv.Reader) -> Call {
+fn read_call(row: Row) -> Call {
   Call {
     inning: if cell(row, "inning").is_empty() { none } else { read_inning(row) },
     batting: if cell(row, "half").is_empty() { none } else { read_batting(row) },
@@ -67,7 +74,7 @@ fn read_call(row: csv.Reader) -> Call {
   }
 }
 
-fn read_entry(row: csv.Reader) -> Entry {
+fn read_entry(row: Row) -> Entry {
   half = HalfInning { inning: read_inning(row), batting: read_batting(row) }
   kind = Kind.from_name(play_name(row)) else {
     known = Kind.all.map(each_kind => each_kind.name).join(", ")
@@ -84,11 +91,9 @@ fn read_entry(row: csv.Reader) -> Entry {
   Entry { half, kind, outs: read_outs(row), bases: read_bases(row), runs: read_runs(row), players }
 }
 
-fn read_teams(row: csv.Reader) -> Teams {
-  Teams { away: cell(row, "away"), home: cell(row, "home") }
-}
+fn read_teams(row: Row) -> Teams { Teams { away: cell(row, "away"), home: cell(row, "home") } }
 
-fn Draft.add(edit self, row: csv.Reader) {
+fn Draft.add(edit self, row: Row) {
   claim @book.rules == old @book.rules
 
   if cell(row, "game").is_empty() { fail BadRow { message: "`game` is blank" } }
@@ -113,6 +118,32 @@ spec fn all_follow(drafts: Map<Text, Draft>, rules: Rules) -> Bool {
   every _, draft in drafts { draft.book.rules == rules }
 }
 
+// Returns the columns' names. Those that are ignored may repeat, which csv.named_reader refuses.
+fn read_header(file_name: Str, edit reader: csv.Reader) -> List<Text> {
+  columns: List<Text> = if reader.next() {
+    reader.row.map(name => name.trim().lower_ascii())
+  } else {
+    []
+  }
+
+  for name in required_columns + name_columns {
+    count = columns.count(column => column == name)
+    if count == 0 and required_columns.has(name) {
+      fail Problem {
+        file: file_name,
+        line: reader.line,
+        message: "there's no column named `{name}`",
+      }
+    }
+
+    if count > 1 {
+      fail Problem { file: file_name, line: reader.line, message: "two columns are named `{name}`" }
+    }
+  }
+
+  columns
+}
+
 fn read_file(
   file: File,
   rules: Rules,
@@ -122,26 +153,25 @@ fn read_file(
   proved require all_follow(drafts, rules)
   claim all_follow(drafts, rules)
 
-  var row = csv.named_reader(file.text, ',')
-  row.rename_columns(name => name.trim().lower_ascii())
-  if required_columns.first_where(name => not row.names.has(name)) is some(missing) {
-    fail Problem { file: file.name, line: 1, message: "there's no column named `{missing}`" }
-  }
-
-  while row.next() {
+  var reader = csv.reader(file.text, ',')
+  columns = read_header(file.name, edit reader)
+  while reader.next() {
     invariant all_follow(drafts, rules)
 
-    if row.row.all(text => text.is_blank()) { continue }
+    line = reader.line
+    if reader.row.all(text => text.is_blank()) { continue }
+    if reader.row.size != columns.size { fail csv.ParseError { line, kind: :wrong_cell_count } }
+    row = Row { columns, cells: reader.row }
     edit draft = drafts.get_or_insert_by(cell(row, "game"), () => {
-      Draft { teams: read_teams(row), book: Scorebook(rules), file: file.name, line: row.line }
+      Draft { teams: read_teams(row), book: Scorebook(rules), file: file.name, line }
     })
 
     if draft.is_refused { continue }
     draft.file = file.name
-    draft.line = row.line
+    draft.line = line
     draft.add(row) catch bad {
       draft.is_refused = true
-      problems.push(Problem { file: file.name, line: row.line, message: bad.message })
+      problems.push(Problem { file: file.name, line, message: bad.message })
     }
   }
 }
