@@ -179,6 +179,15 @@ test "a wrong record in any game stops every command, and nothing is saved" with
   })
 }
 
+test "a record that isn't UTF-8 exits with 1, and gives its line" with scenarios {
+  with_tool(() => {
+    // This is José, as a spreadsheet on Windows saves it.
+    write_file("plays.csv", two_games.bytes.replace("Cy", concat(["Jos", [0xe9]])))
+    expect run_command("games -r league.json plays.csv")
+      == refused(1, "plays.csv:4: this line isn't UTF-8. Save the file as CSV in UTF-8")
+  })
+}
+
 test "a reader that goes away ends the tool with 141" with scenarios {
   with_tool(() => {
     process = start_command("games -r league.json plays.csv")
