@@ -188,6 +188,25 @@ test "a record that isn't UTF-8 exits with 1, and gives its line" with scenarios
   })
 }
 
+test "whatever byte of the records is damaged, a refusal exits with 1 and gives a line" (
+  position: u16,
+  new_byte: u8,
+) with scenarios {
+  var damaged = copy two_games.bytes
+  index = Int(position) % damaged.size
+  damaged[index] = new_byte
+  with_tool(() => {
+    write_file("plays.csv", damaged)
+    ran = run_command("games -r league.json plays.csv")
+    expect ran.exit_code == if ran.stderr.is_empty() { 0 } else { 1 }
+
+    places = ran.stderr.lines()
+      .map(message => message.trim_prefix("swing: plays.csv:").cut(':').0.to_int())
+    expect not places.has(none)
+    if damaged.utf8() is none { expect places == [some(two_games[..index].count("\n") + 1)] }
+  })
+}
+
 test "a reader that goes away ends the tool with 141" with scenarios {
   with_tool(() => {
     process = start_command("games -r league.json plays.csv")
