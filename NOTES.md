@@ -22,7 +22,8 @@
 7. A record that can't be right is refused, with its line, and is never charted or learned from.
 
 ## Other rules
-- One wrong record stops every command, whichever game it's in. Each game's first problem is listed.
+- One wrong record stops every command, whichever game it's in. Each game's first problem is listed,
+  but reading stops at a line that isn't CSV in UTF-8, or doesn't have a cell for each column.
 - Rows with the same `game` are one game, even in different files, so each game needs its own id.
 - Every run that's recorded on a walk-off counts, up to the cap.
 - Being out of reach under the cap doesn't end a game. A league that stops there adds a `called` row.

@@ -46,7 +46,7 @@ fn read_rules(file: cli.File) -> Rules {
 }
 
 fn read_season(files: [cli.File], rules: Rules) -> List<Game> {
-  texts = files.map(file => records.File { name: file.text(), text: io.read_text(file.path()) })
+  texts = files.map(file => records.File.decode(file.text(), io.read(file.path())))
   records.read(texts, rules)
 }
 

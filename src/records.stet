@@ -19,6 +19,15 @@ pub data Unreadable { problems: List<Problem> }
 
 pub fn Problem.text(self) -> Text { "{@file}:{@line}: {@message}" }
 
+pub fn File.decode(name: Str, bytes: [u8]) -> File {
+  if bytes.utf8() is some(text) { return File { name, text } }
+
+  index = bytes.split('\n').list().find_where(line => line.utf8() is none)
+    else panic("no character has a line break in it")
+  message = "this line isn't UTF-8. Save the file as CSV in UTF-8"
+  fail Unreadable { problems: [Problem { file: name, line: index + 1, message }] }
+}
+
 data BadRow { message: Text }
 
 // A game's rows so far. `file` and `line` say where the latest was.
