@@ -207,6 +207,16 @@ test "whatever byte of the records is damaged, a refusal exits with 1 and gives 
   })
 }
 
+test "no command passes a record's control characters on to the terminal" with scenarios {
+  with_tool(() => {
+    write_file("plays.csv", two_games.replace(each("Otters", "g2", "Dee"), "\u{1b}[2J\u{7}"))
+    command = each("games", "plays --game g1", "chart --game g1", "plays --game g1 --team Foxes")
+    ran = run_command("{command} -r league.json plays.csv")
+    printed = ran.stdout + ran.stderr
+    expect not printed.is_empty() and printed.bytes.all(byte => byte >= ' ' or byte == '\n')
+  })
+}
+
 test "a reader that goes away ends the tool with 141" with scenarios {
   with_tool(() => {
     process = start_command("games -r league.json plays.csv")
