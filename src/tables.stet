@@ -1,4 +1,5 @@
 // Plain-text tables for the terminal.
+import printf
 import unicode
 import ./games { Game }
 import ./league { Side }
@@ -44,5 +45,5 @@ pub fn of_steps(game: Game, side: Side, steps: [Step]) -> Text {
   }
 
   listing = unicode.format_table(rows, [:left, :left, :right, :right, :right, :right, :right])
-  "{listing}\n{game.final_score()} ({game.how_it_ended()})\n"
+  "{listing}\n{printf.replace_control_chars(game.final_score())} ({game.how_it_ended()})\n"
 }
