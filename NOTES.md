@@ -6,10 +6,21 @@
   even on a home run. Some leagues let them stand.
 - **What is the score of a game that's called in the middle of an inning?** Here it stands. A league
   that goes back to the last full inning has to leave the unfinished one out of its records.
+  Nor is there a shortest game: one that's rained out after a lead-off home run is the visitors' win.
 - **Did a run beat the third out?** A row doesn't say who was out, or when. So a run on the third out
   is refused only where it can't have counted: on a groundout, flyout or other out by the batter, with
   two out. On a double play, a fielder's choice or a strikeout, a runner may have been tagged after
   it scored, so the scorer's word is taken, even if it was really a force out.
+- **Do the runs after the winning one count on a walk-off?** Here all that are recorded do, up to the
+  cap, so a bases-loaded double can win a tied game by three. Official scoring stops at the winning
+  run, except on a home run.
+- **May a good play lower its team's chance?** Here it can, since each situation is learned from its
+  own plays. In game 6 of the 12 examples, a steal of second takes a team from 25% to 23%. The chances
+  could be made to rise with every base, but would then follow the league's records less closely.
+- **Are lopsided games called sooner than close ones?** Here every game that's still in doubt has the
+  same chance of being called. If umpires stop routs by choice, a lead in a close game looks too safe.
+- **May a batter be named for a hit on which someone was out?** Here they are, if the play helped
+  their team, as in "Bea singles. A runner is out. A run scores." That runner may be Bea.
 
 ## Rules that must always hold
 1. The line ends exactly at a win, a loss or a tie, and it's the one that the final score gives.
@@ -25,7 +36,6 @@
 - One wrong record stops every command, whichever game it's in. Each game's first problem is listed,
   but reading stops at a line that isn't CSV in UTF-8, or doesn't have a cell for each column.
 - Rows with the same `game` are one game, even in different files, so each game needs its own id.
-- Every run that's recorded on a walk-off counts, up to the cap.
 - Being out of reach under the cap doesn't end a game. A league that stops there adds a `called` row.
 - A game that's called during an inning is learned as called after it. Five games that went on are
   added to each inning's count, so one rainy day doesn't make a habit.
@@ -39,4 +49,5 @@
 - A caption may name a player on either team. It names nobody for an error, a wild pitch, a hit batter
   or an intentional walk, or for a steal on which someone was out.
 - The scores on a caption are those after its play, with the charted team's first.
+- A long team name is cut short in the line score, so two that begin alike differ only in color.
 - `--out` can't be one of the inputs.
