@@ -224,3 +224,138 @@ test "a reader that goes away ends the tool with 141" with scenarios {
     expect process.wait_for_exit(1m) == 141
   })
 }
+
+const strikeouts: List<Text> = ["strikeout,1,,0", "strikeout,2,,0", "strikeout,3,,0"]
+const walks: List<Text> = ["walk,0,1,0", "walk,0,12,0", "walk,0,123,0"]
+const homer: List<Text> = ["home_run,0,,1"]
+const grand_slam: List<Text> = walks + ["home_run,0,,4"]
+const three_run_double: List<Text> = walks + ["double,0,2,3"]
+
+// Saves the rules and the games, each of which is a list of the plays in each half-inning.
+fn write_league(rules: Str, season: List<List<List<Text>>>, teams: Str = "Otters,Herons") {
+  var text = "game,away,home,inning,half,play,outs,bases,runs\n"
+  for game, halves in season {
+    for half, rows in halves {
+      place = "{half / 2 + 1},{["top", "bottom"][half % 2]}"
+      for row in rows { text.add("{game + 1},{teams},{place},{row}\n") }
+    }
+  }
+
+  write_file("league.json", rules)
+  write_file("plays.csv", text)
+}
+
+test "every command stops the score at the winning run, and shows the play as written"
+    with scenarios {
+  with_tool(() => {
+    write_league(`{"innings": 1}`, [[strikeouts, three_run_double]])
+    expect run_command("games -r league.json plays.csv").stdout == """
+      Game  Teams             Final score         Ending
+      1     Otters at Herons  Herons 1, Otters 0  walk-off in the 1st
+
+      """
+    expect run_command("plays -r league.json plays.csv --game 1").stdout == """
+      Inning    Play       Outs  Bases  Otters  Herons  Herons win
+      top 1     strikeout     1              0       0         61%
+      top 1     strikeout     2              0       0         70%
+      top 1     strikeout     3              0       0         74%
+      bottom 1  walk          0      1       0       0         84%
+      bottom 1  walk          0     12       0       0         92%
+      bottom 1  walk          0    123       0       0         98%
+      bottom 1  double        0      2       0       1        100%
+
+      Herons 1, Otters 0 (walk-off in the 1st)
+
+      """
+
+    // With two out, the double is a large enough swing to get a caption.
+    late: List<Text> =
+      strikeouts[..2] + ["walk,2,1,0", "walk,2,12,0", "walk,2,123,0", "double,2,2,3"]
+    write_league(`{"innings": 1}`, [[strikeouts, late]])
+    words = words_on(run_command("chart -r league.json plays.csv --game 1").stdout)
+    expect words.starts_with("Herons 1, Otters 0|")
+    expect words.contains("|1st|0|1|Final|Otters|0|Herons|1|")
+    expect words.contains(
+      "|Bottom of the 1st, up 1–0|A double.|A run scores.|It&#39;s a walk-off!|"
+    )
+  })
+}
+
+test "only a home run wins a walk-off by more than a run" with scenarios {
+  with_tool(() => {
+    write_league(`{"innings": 1}`, [
+      [homer + strikeouts, walks + ["triple,0,3,3"]],
+      [homer + strikeouts, grand_slam],
+      [homer + strikeouts, walks + ["error,0,,4"]],
+      [strikeouts, strikeouts, strikeouts, walks + ["wild_pitch,0,3,2"]],
+    ])
+    expect run_command("games -r league.json plays.csv").stdout == """
+      Game  Teams             Final score         Ending
+      1     Otters at Herons  Herons 2, Otters 1  walk-off in the 1st
+      2     Otters at Herons  Herons 4, Otters 1  walk-off in the 1st
+      3     Otters at Herons  Herons 2, Otters 1  walk-off in the 1st
+      4     Otters at Herons  Herons 1, Otters 0  walk-off in the 2nd
+
+      """
+  })
+}
+
+test "only a home run takes the home team past the mercy rule's lead" with scenarios {
+  rules =
+    `{"innings": 6, "mercy": [{"lead": 3, "after_inning": 1}, {"lead": 2, "after_inning": 2}]}`
+  with_tool(() => {
+    write_league(rules, [
+      [strikeouts, homer + three_run_double],
+      [strikeouts, homer + strikeouts, strikeouts, three_run_double],
+      [strikeouts, homer + strikeouts, strikeouts, grand_slam],
+    ])
+    expect run_command("games -r league.json plays.csv").stdout == """
+      Game  Teams             Final score         Ending
+      1     Otters at Herons  Herons 3, Otters 0  mercy rule in the 1st
+      2     Otters at Herons  Herons 2, Otters 0  mercy rule in the 2nd
+      3     Otters at Herons  Herons 5, Otters 0  mercy rule in the 2nd
+
+      """
+  })
+}
+
+test "the cap still holds on a game's last play" with scenarios {
+  with_tool(() => {
+    write_league(`{"innings": 1, "run_cap": 2, "extra_innings": 0}`, [
+      [strikeouts, grand_slam],
+      [strikeouts, three_run_double],
+      [homer + homer, three_run_double],
+    ])
+    expect run_command("games -r league.json plays.csv").stdout == """
+      Game  Teams             Final score         Ending
+      1     Otters at Herons  Herons 2, Otters 0  walk-off in the 1st
+      2     Otters at Herons  Herons 1, Otters 0  walk-off in the 1st
+      3     Otters at Herons  Otters 2, Herons 2  1 inning
+
+      """
+  })
+}
+
+test "every run counts on a play that doesn't end the game" with scenarios {
+  rally = three_run_double + ["strikeout,1,2,0", "strikeout,2,2,0", "strikeout,3,2,0"]
+  with_tool(() => {
+    write_league(`{"innings": 2, "mercy": [{"lead": 2, "after_inning": 2}]}`, [
+      [strikeouts, strikeouts, rally, strikeouts],
+      [strikeouts, rally, strikeouts],
+    ])
+    expect run_command("games -r league.json plays.csv").stdout == """
+      Game  Teams             Final score         Ending
+      1     Otters at Herons  Otters 3, Herons 0  2 innings
+      2     Otters at Herons  Herons 3, Otters 0  2 innings
+
+      """
+  })
+}
+
+test "a walk-off's row has to account for the runners whose runs don't count" with scenarios {
+  with_tool(() => {
+    write_league(`{"innings": 1}`, [[strikeouts, walks + ["double,0,23,1"]]])
+    expect run_command("games -r league.json plays.csv")
+      == refused(1, "plays.csv:8: a player in this play isn't out, on base or home")
+  })
+}
