@@ -15,7 +15,7 @@ fn play_of(kind: Kind, bases: Bases, move: Move, inning: league.Positive = 2) ->
     score: Score { away: 3, home: 3 },
   }
 
-  (score, next) = youth_rules.after(before, move)
+  (score, next) = youth_rules.after(before, kind, move)
   Play { before, kind, move, players: everyone, runs: score.home - 3, score, next }
 }
 

@@ -91,7 +91,7 @@ spec fn position(half: HalfInning) -> Int {
 // Says whether a play could have happened, and did to the game just what the rules say.
 spec fn is_lawful(rules: Rules, play: Play) -> Bool {
   play.before.diamond.impossibility(play.kind, play.move) is none
-    and league.is_by_the_book(rules, play.before, play.move, play.score, play.next)
+    and league.is_by_the_book(rules, play.before, play.kind, play.move, play.score, play.next)
 }
 
 spec fn leads_to(next: Next, now: Situation) -> Bool {
@@ -144,6 +144,13 @@ pub type Game {
   claim if @plays.last() is some(last) {
     last.score == @score and @ending == if last.next is :over(how) { how } else { :called }
   }
+  // Except on a home run, a home team that ends the game while it's batting wins by the least lead
+  // that ends it.
+  claim if @plays.last() is some(last) and @ending != :called and @score.home > @score.away {
+    last.before.half.batting == :away
+      or last.kind == :home_run
+      or league.is_least_lead(@rules, last.before.half.inning, @score.home - @score.away)
+  }
 
 pub fn Scorebook.new(rules: Rules) -> Scorebook {
   claim result.rules == rules and result.plays.is_empty()
@@ -189,7 +196,7 @@ pub fn Scorebook.add(edit self, entry: Entry) {
   move = Move { outs, bases: entry.bases, runs: entry.runs }
   if before.diamond.impossibility(entry.kind, move) is some(why) { fail Refusal.impossible(why) }
 
-  (score, next) = @rules.after(before, move)
+  (score, next) = @rules.after(before, entry.kind, move)
   runs = score.of(before.half.batting) - @score.of(before.half.batting)
   @plays.push(Play { before, kind: entry.kind, move, players: entry.players, runs, score, next })
   @score = score

@@ -112,13 +112,13 @@ test "a time limit is learned from the games that were called" {
 fn is_still_open(rules: Rules, now: Situation) -> Bool {
   lead = now.score.home - now.score.away
   if lead == 0 { return true }
-  move = if (now.half.batting == :home) == (lead < 0) {
-    Move { outs: 0, bases: 0, runs: 1 }
+  (kind, move) = if (now.half.batting == :home) == (lead < 0) {
+    (Kind.home_run, Move { outs: 0, bases: 0, runs: 1 })
   } else {
-    Move { outs: 1, bases: 0, runs: 0 }
+    (Kind.strikeout, Move { outs: 1, bases: 0, runs: 0 })
   }
 
-  match rules.after(now, move) {
+  match rules.after(now, kind, move) {
     (_, :same_half(later) | :next_half(later)) => is_still_open(rules, later)
     (score, :over(_)) => score.home == score.away
   }

@@ -2,7 +2,7 @@
 part rulebook
 
 import json { Json }
-import ./plays { Bases, Diamond, Move }
+import ./plays { Bases, Diamond, Kind, Move }
 
 pub type Innings = Int where 1 <= it <= 99
 pub type Positive = Int where it >= 1
@@ -144,14 +144,20 @@ pub fn Rules.first_pitch(self) -> Situation {
 }
 
 // Returns the score after a play, and what comes next.
-pub fn Rules.after(self, now: Situation, move: Move) -> (Score, Next) {
-  claim is_by_the_book(self, now, move, result.0, result.1)
+pub fn Rules.after(self, now: Situation, kind: Kind, move: Move) -> (Score, Next) {
+  claim is_by_the_book(self, now, kind, move, result.0, result.1)
 
-  // Only the batting team scores, and it loses no run unless it has reached the cap.
+  // Only the batting team scores, and it loses no run unless it has reached the cap, or is the home
+  // team and has just won by something other than a home run.
   spec gained = result.0.of(now.half.batting) - now.score.of(now.half.batting)
   claim result.0.of(now.half.batting.other()) == now.score.of(now.half.batting.other())
   claim gained == move.runs
     or (@run_cap is some(cap) and gained < move.runs and now.half_runs + gained >= cap)
+    or (0 <= gained < move.runs
+      and now.half.batting == :home
+      and kind != :home_run
+      and result.1 is :over(:walk_off | :mercy)
+      and result.0.home > result.0.away)
 
   // The home team never loses or ties without its whole turn at bat.
   claim if result.1 is :over(_) and result.0.home <= result.0.away {

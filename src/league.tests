@@ -28,17 +28,18 @@ fn loaded(
 }
 
 fn ending(now: Situation, move: Move, rules: Rules = youth) -> Ending? {
-  if rules.after(now, move).1 is :over(how) { how } else { none }
+  kind: Kind = if move == grand_slam { :home_run } else { :strikeout }
+  if rules.after(now, kind, move).1 is :over(how) { how } else { none }
 }
 
 test "the cap ends a half-inning, and runs past it don't count" {
-  (score, next) = youth.after(loaded(2, :away, 3, 0, half_runs: 3), grand_slam)
+  (score, next) = youth.after(loaded(2, :away, 3, 0, half_runs: 3), :home_run, grand_slam)
   expect score == Score { away: 5, home: 0 }
   expect next == :next_half(youth.opening(HalfInning { inning: 2, batting: :home }, score))
 }
 
 test "an open inning has no cap" {
-  (score, next) = youth.after(loaded(6, :away, 3, 0, half_runs: 3), grand_slam)
+  (score, next) = youth.after(loaded(6, :away, 3, 0, half_runs: 3), :home_run, grand_slam)
   expect score.away == 7
   expect next is :same_half(now) and now.half_runs == 7
 }
@@ -62,7 +63,7 @@ test "the mercy rule waits until the trailing team has had its turn" {
 }
 
 test "a tied game goes on for as many innings as the league allows" {
-  expect youth.after(loaded(6, :home, 4, 4), last_out).1 is :next_half(now)
+  expect youth.after(loaded(6, :home, 4, 4), :strikeout, last_out).1 is :next_half(now)
     and now.diamond.bases == 2
   expect ending(loaded(7, :home, 4, 4), last_out) == :played_out
   expect ending(loaded(6, :home, 4, 4), last_out, Rules { ..youth, extra_innings: 0 })

@@ -29,7 +29,8 @@ fn slow_chance(
 
   var total = 0.0
   for move, chance in learned.next_moves(now.diamond) {
-    (score, next) = rules.after(now, move)
+    // A move has no kind, but that only decides how much a game is won by.
+    (score, next) = rules.after(now, :single, move)
     as_it_stands = F64(1 + (score.home - score.away).sign()) / 2.0
     total += chance * match next {
       :over(_) => as_it_stands

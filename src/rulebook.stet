@@ -63,22 +63,49 @@ spec fn opens_next_half(rules: Rules, half: HalfInning, later: Situation) -> Boo
     }
 }
 
-// Says whether `score` and `next` are just what the rules make of this move.
+// Says whether the home team is batting, and has won once it has `runs` more runs.
+spec fn wins_with(rules: Rules, now: Situation, runs: Int) -> Bool {
+  home = now.score.home + runs
+  now.half.batting == :home
+    and ((now.half.inning >= rules.innings and home > now.score.away)
+      or has_mercy_lead(rules, now.half.inning, home, now.score.away))
+}
+
+// Says whether `runs` is how many count, of the `allowed` that came home within the cap.
+spec fn is_right_count(rules: Rules, now: Situation, kind: Kind, allowed: Int, runs: Int) -> Bool {
+  if kind == :home_run or not wins_with(rules, now, allowed) { return runs == allowed }
+  0 <= runs <= allowed
+    and wins_with(rules, now, runs)
+    and (runs == 0 or not wins_with(rules, now, runs - 1))
+}
+
+// Says whether no smaller lead than this would end the game in the bottom of this inning.
+pub spec fn is_least_lead(rules: Rules, inning: Int, lead: Int) -> Bool {
+  if inning >= rules.innings { return lead == 1 }
+  every rule in rules.mercy {
+    if rule.after_inning <= inning { lead <= rule.lead }
+  }
+}
+
+// Says whether `score` and `next` are just what the rules make of this play.
 pub spec fn is_by_the_book(
   rules: Rules,
   now: Situation,
+  kind: Kind,
   move: Move,
   score: Score,
   next: Next,
 ) -> Bool {
   cap = limit(rules, now.half.inning)
   is_capped = cap is some(most) and now.half_runs + move.runs >= most
-  runs = if is_capped and cap is some(most) { max(most - now.half_runs, 0) } else { move.runs }
+  allowed = if is_capped and cap is some(most) { max(most - now.half_runs, 0) } else { move.runs }
+  runs = score.away + score.home - now.score.away - now.score.home
   outs = now.diamond.outs + move.outs
   is_half_over = outs >= 3 or is_capped
   ending = verdict(rules, now.half, score, is_half_over)
 
-  score.away == now.score.away + (if now.half.batting == :away { runs } else { 0 })
+  is_right_count(rules, now, kind, allowed, runs)
+    and score.away == now.score.away + (if now.half.batting == :away { runs } else { 0 })
     and score.home == now.score.home + (if now.half.batting == :home { runs } else { 0 })
     and match next {
       :over(how) => ending == how

@@ -156,9 +156,14 @@ fn Match.play_half(
       field.bat(edit rng, batter, style)
     }
 
-    @score[team] += min(field.runs, allowed)
+    // The runners cross the plate one at a time, and only a home run outlasts the game.
     @line_score[team].grow_to(inning, 0)
-    @line_score[team][inning - 1] += min(field.runs, allowed)
+    for _ in 0..min(field.runs, allowed) {
+      if team == 1 and play != "home_run" and @has_won(1, inning, rules) { break }
+      @score[team] += 1
+      @line_score[team][inning - 1] += 1
+    }
+
     allowed -= field.runs
 
     half = if team == 0 { "top" } else { "bottom" }
