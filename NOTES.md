@@ -11,9 +11,6 @@
   is refused only where it can't have counted: on a groundout, flyout or other out by the batter, with
   two out. On a double play, a fielder's choice or a strikeout, a runner may have been tagged after
   it scored, so the scorer's word is taken, even if it was really a force out.
-- **Do the runs after the winning one count on a walk-off?** Here all that are recorded do, up to the
-  cap, so a bases-loaded double can win a tied game by three. Official scoring stops at the winning
-  run, except on a home run.
 - **May a good play lower its team's chance?** Here it can, since each situation is learned from its
   own plays. In game 6 of the 12 examples, a steal of second takes a team from 25% to 23%. The chances
   could be made to rise with every base, but would then follow the league's records less closely.
@@ -31,6 +28,8 @@
 5. The captions go to the largest swings.
 6. No child is named for a mistake. A caption names only a player who did something well.
 7. A record that can't be right is refused, with its line, and is never charted or learned from.
+8. Except on a home run, a home team that ends the game while it's batting wins by the least lead
+   that ends it. Every other run counts, up to the cap, and this changes no result and no chance.
 
 ## Other rules
 - One wrong record stops every command, whichever game it's in. Each game's first problem is listed,

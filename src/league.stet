@@ -95,6 +95,15 @@ fn Rules.ending_during(self, half: HalfInning, lead: Int) -> Ending? {
   if @is_mercy(half.inning, lead) { :mercy } else { none }
 }
 
+// Returns how many of `runs` more runs come home before the game is over.
+fn Rules.before_ending(self, now: Situation, runs: Size) -> Size {
+  for scored in 0..runs {
+    if @ending_during(now.half, now.score.lead() + scored) is not none { return scored }
+  }
+
+  runs
+}
+
 // Says whether the game ends with this half-inning.
 pub fn Rules.ending_after(self, half: HalfInning, lead: Int) -> Ending? {
   is_late = half.inning >= @innings
@@ -188,7 +197,8 @@ pub fn Rules.after(self, now: Situation, kind: Kind, move: Move) -> (Score, Next
   }
 
   half = now.half
-  runs = @counted(half.inning, now.half_runs, move.runs)
+  within_cap = @counted(half.inning, now.half_runs, move.runs)
+  runs = if kind == :home_run { within_cap } else { @before_ending(now, within_cap) }
   half_runs = now.half_runs + runs
   score = match half.batting {
     :away => Score { ..now.score, away: now.score.away + runs }
