@@ -359,3 +359,13 @@ test "a walk-off's row has to account for the runners whose runs don't count" wi
       == refused(1, "plays.csv:8: a player in this play isn't out, on base or home")
   })
 }
+
+test "the line score tells apart two teams whose names begin alike" with scenarios {
+  teams = "Springfield 10U Blue,Springfield 10U Gold"
+  with_tool(() => {
+    write_league(`{"innings": 1}`, [[strikeouts, three_run_double]], teams)
+    expect run_command("chart -r league.json plays.csv --game 1 --out game.svg") == CommandResult {}
+    words = words_on(read_file("game.svg") else panic("it wasn't saved"))
+    expect words.contains("|1st|0|1|Final|Springfield 10U Blue|0|Springfield 10U Gold|1|")
+  })
+}
