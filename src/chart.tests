@@ -22,12 +22,14 @@ fn text_y(svg: Str, words: Str) -> F64 {
   number(between(element, " y='", "'"))
 }
 
-data Label { x: F64, y: F64, color: Text, text: Text }
+data Label { x: F64, y: F64, size: F64, anchor: Text, color: Text, text: Text }
 
 fn labels(svg: Str) -> List<Label> {
   svg.lines().filter(row => row.starts_with("<text")).map(row => Label {
     x: number(between(row, " x='", "'")),
     y: number(between(row, " y='", "'")),
+    size: number(between(row, "font-size='", "'")),
+    anchor: between(row, "text-anchor='", "'"),
     color: between(row, "fill='", "'"),
     text: between(row, "'>", "</text>"),
   })
@@ -245,4 +247,110 @@ test "cards stay on the page, and never overlap" (slots: [u8; 5]) {
   lefts = spread(slots.sorted().map(slot => 150.0 + F64(slot) * 950.0 / 255.0), 1200.0)
   expect lefts[0] >= 36.0 and lefts[4] + card_width <= 1164.0
   for place in 1..5 { expect lefts[place] > lefts[place - 1] + card_width }
+}
+
+// Letters as they're drawn in Arial Bold or what stands in for it, by their width in ems.
+const measured_letters: List<(Text, F64)> = [
+  ("il.", 0.278),
+  ("ft-", 0.333),
+  ("r", 0.389),
+  ("10aesé", 0.556),
+  ("bdghnopuLб", 0.611),
+  ("BRUД", 0.722),
+  ("GOwÖ", 0.778),
+  ("M", 0.833),
+  ("Ф", 0.854),
+  ("m", 0.889),
+  ("Wœ", 0.944),
+  ("Æ—龍", 1.0),
+  ("Щ\u{fffd}", 1.025),
+  ("Љ", 1.094),
+  ("س", 1.221),
+  ("⚾🦦", 1.248),
+]
+
+fn measured_width(item: Label) -> F64 {
+  var ems = 0.0
+  for c in item.text.chars {
+    ems += measured_letters.first_where(entry => entry.0.contains("{c}"))?.1 else 0.611
+  }
+
+  ems * item.size
+}
+
+type Repeats = Int where 1 <= it <= 40
+
+// Returns a name with a run of letters for each pick.
+fn name_from(picks: [(u8, Repeats)]) -> Text {
+  alphabet = measured_letters.flat_map(entry => entry.0.char_list())
+  picks.map(((pick, count)) => "{alphabet[Int(pick) % alphabet.size]}".repeat(count)).join("")
+}
+
+fn chart_between(away: Str, home: Str, side: Side = :home) -> Text {
+  rules = league.Rules { innings: 1, extra_innings: 0 }
+  text = sandlot.season(1, 1, rules).csv.replace("Otters,Herons", "{away},{home}")
+  chart_of(records.read([records.File { name: "a.csv", text }], rules), side, rules).0
+}
+
+fn page_width(svg: Str) -> F64 { number(between(svg, " width='", "'")) }
+
+fn expect_whole_names(svg: Str, names: [Str; 2]) {
+  final = row_of(svg, "Final").last() else panic("it's missing")
+  totals = labels(svg).filter(item => item.x == final.x and item.y > final.y)
+  plot_edge = number(between(svg, "id='line' d='M", " "))
+  expect totals.size == 2 and final.x + measured_width(final) / 2.0 < page_width(svg)
+  for place, name in names {
+    [shown, first_inning, ..] = labels(svg)
+        .filter(item => item.y == totals[place].y)
+        .sorted_by(item => item.x)
+      else panic("the row is too short")
+    expect shown.text == name and shown.size >= 14.0 and shown.anchor == "end"
+    expect shown.x - measured_width(shown) >= 0.0
+    expect shown.x < plot_edge and shown.x < first_inning.x - measured_width(first_inning) / 2.0
+  }
+
+  // Nothing is left behind in the names' column when the plot moves over.
+  for row in svg.lines() {
+    if row.contains("fill='{band}'") or row.contains("height='1'") {
+      expect number(between(row, " x='", "'")) >= plot_edge
+    }
+
+    if row.contains("fill-opacity") { expect number(between(row, "d='M", " ")) == plot_edge }
+  }
+}
+
+test "any two names are whole in the line score, on the page and clear of the plot" (
+  away_picks: List<(u8, Repeats)>,
+  home_picks: List<(u8, Repeats)>,
+  side: Side,
+) {
+  away = "1{name_from(away_picks)}"
+  home = "0{name_from(home_picks)}"
+  expect_whole_names(chart_between(away, home, side), [away, home])
+}
+
+test "a name of any one letter is on the page, whether or not the page has to grow" {
+  letter = each(measured_letters).0.char_list()[0]
+  name = "{letter}".repeat(each(7, 8, 9, 10, 11, 12, 14, 26, 27, 300))
+  expect_whole_names(chart_between("Otters", name), ["Otters", name])
+}
+
+test "a control character in a name gets room for the sign that's drawn in its place" {
+  svg = chart_between("\u{1}".repeat(12), "Herons")
+  expect_whole_names(svg, ["\u{fffd}".repeat(12), "Herons"])
+}
+
+test "names that fit beside the usual plot don't move it" {
+  name = each(
+    "A",
+    "Thunderhounds",
+    "WWWWWWWW",
+    "Ærø Pirates",
+    "ДЮСШ ЮНОСТЬ",
+    "東京ドラゴ",
+    "⚾ Stars ⚾",
+  )
+  svg = chart_between(name, "Herons")
+  expect page_width(svg) == 1200.0 and svg.contains("id='line' d='M150 ")
+  expect row_of(svg, name)[0].x == 138.0
 }
