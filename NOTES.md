@@ -30,6 +30,7 @@
 7. A record that can't be right is refused, with its line, and is never charted or learned from.
 8. Except on a home run, a home team that ends the game while it's batting wins by the least lead
    that ends it. Every other run counts, up to the cap, and this changes no result and no chance.
+9. The line score shows both teams' names in full.
 
 ## Other rules
 - One wrong record stops every command, whichever game it's in. Each game's first problem is listed,
@@ -48,5 +49,6 @@
 - A caption may name a player on either team. It names nobody for an error, a wild pitch, a hit batter
   or an intentional walk, or for a steal on which someone was out.
 - The scores on a caption are those after its play, with the charted team's first.
-- A long team name is cut short in the line score, so two that begin alike differ only in color.
+- A long team name moves the plot to the right, and the page grows by as much. It gets room to spare,
+  most of all for letters outside ASCII, since a picture can't know which font will draw them.
 - `--out` can't be one of the inputs.

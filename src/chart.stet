@@ -18,7 +18,9 @@ const ahead = "#0b7a75"
 const behind = "#c2571a"
 
 const margin = 36.0
-const plot_left = 150.0
+const usual_plot_left = 150.0  // A long team name makes the chart wider.
+const label_gap = 12.0
+const name_size = 14.0
 const plot_right_gap = 100.0
 const plot_height = 360.0
 const usual_plot_width = 950.0
@@ -27,9 +29,9 @@ const header_height = 104.0
 const footer_height = 136.0
 
 // The plot's place on the page. Each step has a slot of the same width, and jumps in its middle.
-data Frame { top: F64, slot: F64, steps: Size }
+data Frame { left: F64, top: F64, slot: F64, steps: Size }
 
-fn Frame.x(self, slots: F64) -> F64 { plot_left + @slot * slots }
+fn Frame.x(self, slots: F64) -> F64 { @left + @slot * slots }
 
 fn Frame.y(self, chance: Chance) -> F64 {
   @top + plot_height * F64(certain - chance) / F64(certain)
@@ -57,7 +59,7 @@ fn box(left: F64, top: F64, width: F64, height: F64, color: Str) -> Html {
 
 // Returns the step path. `shown` chooses the height at which each chance is drawn.
 fn path(frame: Frame, steps: [Step], shown: fn(Chance) -> Chance) -> Text {
-  var commands = "M{px(plot_left)} {px(frame.y(shown(steps[0].before)))}"
+  var commands = "M{px(frame.left)} {px(frame.y(shown(steps[0].before)))}"
   for index, step in steps {
     commands.add("H{px(frame.jump_x(index))}V{px(frame.y(shown(step.after)))}")
   }
@@ -100,14 +102,23 @@ fn score_row(frame: Frame, side: Side) -> F64 {
   frame.bottom() + if side == :away { 58.0 } else { 81.0 }
 }
 
+// Returns where the plot has to start, for this name to be whole beside it. One that has the usual
+// room may reach into the margin once it's bold, but not off the page.
+fn room_for(name: Str) -> F64 {
+  fits = lettering.width(name, name_size) <= usual_plot_left - margin
+    and lettering.likely_bold_width(name, name_size) <= usual_plot_left - label_gap
+  if fits { return usual_plot_left }
+  (margin + lettering.ample_bold_width(name, name_size) + label_gap).ceil()
+}
+
 // Draws the two ends of the line score, which have the teams' names and their totals.
 fn totals(frame: Frame, game: Game, side: Side) -> Html {
   x = frame.right() + 36.0
   var drawing = label(x, heading_row(frame), "Final", Font { is_bold: true, anchor: :middle })
   for team in Side.all {
-    font = Font { color: if team == side { ahead } else { behind }, is_bold: true, anchor: :end }
-    name = lettering.shorten(game.teams.of(team), font.size, plot_left - margin)
-    drawing.add(label(plot_left - 12.0, score_row(frame, team), name, font))
+    color = if team == side { ahead } else { behind }
+    font = Font { size: name_size, color, is_bold: true, anchor: :end }
+    drawing.add(label(frame.left - label_gap, score_row(frame, team), game.teams.of(team), font))
     drawing.add(label(x, score_row(frame, team), "{game.score.of(team)}", Font {
       ..font,
       anchor: :middle,
@@ -122,8 +133,8 @@ fn grid(frame: Frame) -> Html {
   for quarter in 0..=4 {
     y = frame.y(certain * quarter / 4)
     color = if quarter == 2 { muted } else { rule }
-    drawing.add(box(plot_left, y - 0.5, frame.right() - plot_left, 1.0, color))
-    drawing.add(label(plot_left - 12.0, y + 5.0, "{25 * quarter}%", Font {
+    drawing.add(box(frame.left, y - 0.5, frame.right() - frame.left, 1.0, color))
+    drawing.add(label(frame.left - label_gap, y + 5.0, "{25 * quarter}%", Font {
       color: muted,
       anchor: :end,
     }))
@@ -134,7 +145,7 @@ fn grid(frame: Frame) -> Html {
 
 fn line(frame: Frame, steps: [Step]) -> Html {
   even = certain / 2
-  back_to_even = "V{px(frame.y(even))}H{px(plot_left)}Z"
+  back_to_even = "V{px(frame.y(even))}H{px(frame.left)}Z"
   above = path(frame, steps, chance => max(chance, even)) + back_to_even
   below = path(frame, steps, chance => min(chance, even)) + back_to_even
 
@@ -175,6 +186,7 @@ pub fn draw(game: Game, side: Side, steps: [Step], season: [Game]) -> Text {
   slot = max(usual_plot_width / F64(steps.size), narrowest_step)
   cards = cards_for(steps, side)
   frame = Frame {
+    left: max(room_for(game.teams.away), room_for(game.teams.home)),
     top: header_height + card_height(cards) + leaders_height,
     slot,
     steps: steps.size,

@@ -1,6 +1,8 @@
 // Fits text to a width. An SVG can't measure its own text, so this errs on the wide side of Arial.
 import unicode
 
+const bold_scale = 1.08  // No ASCII letter in Arial Bold outgrows `char_width` by more than this.
+
 // Returns the width in ems.
 fn char_width(c: Char) -> F64 {
   match c {
@@ -18,22 +20,36 @@ pub fn width(text: Str, font_size: F64) -> F64 {
   ems * font_size
 }
 
+// Returns a close guess at the width in bold, in which some letters are far broader than the rest.
+// A character that XML forbids is drawn as U+FFFD.
+pub fn likely_bold_width(text: Str, font_size: F64) -> F64 {
+  var ems = 0.0
+  for c in text.chars {
+    ems += match c {
+      'Æ' | 'Œ' | 'œ' | 'Ŵ' | 'Ж' | 'Ш' | 'Щ' | 'Ы' | 'Ю' | 'Љ' | 'љ' | 'Њ' | 'њ' | '—' | '…' => 1.1
+      '\u{633}'..='\u{636}' | '\u{2100}'..='\u{2bff}' => 1.1  // four Arabic letters, and symbols
+      '\u{0}'..='\u{1f}' | '\u{fffd}'..='\u{ffff}' => 1.1
+      else => bold_scale * char_width(c)
+    }
+  }
+
+  ems * font_size
+}
+
+// Returns room to spare for the text in bold. Outside ASCII, there's no telling which font will be
+// used, so each character gets as much as an emoji needs.
+pub fn ample_bold_width(text: Str, font_size: F64) -> F64 {
+  var ems = 0.0
+  for c in text.chars {
+    ems += if c is ' '..='~' { bold_scale * char_width(c) } else { 1.3 }
+  }
+
+  ems * font_size
+}
+
 // Returns the font size, up to `font_size`, at which all of the text fits.
 pub fn size_to_fit(text: Str, font_size: F64, room: F64) -> F64 {
   min(font_size, room / width(text, 1.0))
-}
-
-// Cuts the text short with an ellipsis, if it doesn't fit.
-pub fn shorten(text: Str, font_size: F64, room: F64) -> Text {
-  if width(text, font_size) <= room { return text }
-
-  var kept = ""
-  for letter in unicode.graphemes(text) {
-    if width("{kept}{letter}…", font_size) > room { break }
-    kept.add(letter)
-  }
-
-  "{kept.trim_end()}…"
 }
 
 // Breaks the text into lines at its spaces. Only a word that's too long for a line is split.
@@ -71,5 +87,3 @@ test "wrapped text fits, and loses no letter" (words: List<Text>) {
 }
 
 expect wrap("Bea doubles. A run scores.", 10.0, 70.0) == ["Bea doubles.", "A run scores."]
-expect shorten("Otters", 10.0, 40.0) == "Otters"
-expect shorten("Otters of the East", 10.0, 40.0) == "Otters…"
