@@ -1,23 +1,7 @@
 # Notes
 
 ## Open questions
-- **What is a tie worth?** The chart has one line, so a tie counts as half a win, and ends at 50%.
-- **Do runs past the cap count** when they score on the play that reaches it? Here they never do,
-  even on a home run. Some leagues let them stand.
-- **What is the score of a game that's called in the middle of an inning?** Here it stands. A league
-  that goes back to the last full inning has to leave the unfinished one out of its records.
-  Nor is there a shortest game: one that's rained out after a lead-off home run is the visitors' win.
-- **Did a run beat the third out?** A row doesn't say who was out, or when. So a run on the third out
-  is refused only where it can't have counted: on a groundout, flyout or other out by the batter, with
-  two out. On a double play, a fielder's choice or a strikeout, a runner may have been tagged after
-  it scored, so the scorer's word is taken, even if it was really a force out.
-- **May a good play lower its team's chance?** Here it can, since each situation is learned from its
-  own plays. In game 6 of the 12 examples, a steal of second takes a team from 25% to 23%. The chances
-  could be made to rise with every base, but would then follow the league's records less closely.
-- **Are lopsided games called sooner than close ones?** Here every game that's still in doubt has the
-  same chance of being called. If umpires stop routs by choice, a lead in a close game looks too safe.
-- **May a batter be named for a hit on which someone was out?** Here they are, if the play helped
-  their team, as in "Bea singles. A runner is out. A run scores." That runner may be Bea.
+None.
 
 ## Rules that must always hold
 1. The line ends exactly at a win, a loss or a tie, and it's the one that the final score gives.
@@ -33,6 +17,13 @@
 9. The line score shows both teams' names in full.
 
 ## Other rules
+- A tie is half a win, so its line ends at 50%.
+- Runs past the cap never count, even on a home run.
+- A called game keeps its score, however early it's called, and even in the middle of an inning.
+- A run on a third out by a double play, a fielder's choice or a strikeout is taken on the scorer's word.
+- Every game that's still in doubt has the same chance of being called, whether it's close or lopsided.
+- A batter may be named for a hit that helped their team, even if someone was out on it.
+- The chances follow the league's records, even where that makes a good play cost its team a few points.
 - One wrong record stops every command, whichever game it's in. Each game's first problem is listed,
   but reading stops at a line that isn't CSV in UTF-8, or doesn't have a cell for each column.
 - Rows with the same `game` are one game, even in different files, so each game needs its own id.
