@@ -335,6 +335,11 @@ test "a name of any one letter is on the page, whether or not the page has to gr
   expect_whole_names(chart_between("Otters", name), ["Otters", name])
 }
 
+test "a short name that mixes broad letters is on the page" {
+  name = each("0" + "س".repeat(8), "ЉЉЉЉФФФФФФФ")
+  expect_whole_names(chart_between("Otters", name), ["Otters", name])
+}
+
 test "a control character in a name gets room for the sign that's drawn in its place" {
   svg = chart_between("\u{1}".repeat(12), "Herons")
   expect_whole_names(svg, ["\u{fffd}".repeat(12), "Herons"])

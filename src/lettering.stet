@@ -26,8 +26,9 @@ pub fn likely_bold_width(text: Str, font_size: F64) -> F64 {
   var ems = 0.0
   for c in text.chars {
     ems += match c {
+      'æ' | 'М' | 'Ф' | 'ф' | 'Ъ' | 'ш' | 'щ' | 'ы' | 'ю' => 0.89
       'Æ' | 'Œ' | 'œ' | 'Ŵ' | 'Ж' | 'Ш' | 'Щ' | 'Ы' | 'Ю' | 'Љ' | 'љ' | 'Њ' | 'њ' | '—' | '…' => 1.1
-      '\u{633}'..='\u{636}' | '\u{2100}'..='\u{2bff}' => 1.1  // four Arabic letters, and symbols
+      '\u{633}'..='\u{636}' | '\u{2100}'..='\u{2bff}' => 1.25  // four Arabic letters, and symbols
       '\u{0}'..='\u{1f}' | '\u{fffd}'..='\u{ffff}' => 1.1
       else => bold_scale * char_width(c)
     }
