@@ -1,7 +1,11 @@
 # Notes
 
 ## Open questions
-None.
+- A game can be called right after an inning is announced, before its first play. Its ending names the
+  last inning with a play, as for any called game ("called in the 4th"). But its `(game called)` step is
+  in the announced half ("top 5"), so that the line never goes back an inning. Should the ending say 5th?
+- A game that's out of reach under the cap isn't counted when announcements are learned. Its chances
+  still allow for one, like any other game's, since an open inning could save it. Is that what's wanted?
 
 ## Rules that must always hold
 1. The line ends exactly at a win, a loss or a tie, and it's the one that the final score gives.
@@ -14,7 +18,12 @@ None.
 7. A record that can't be right is refused, with its line, and is never charted or learned from.
 8. Except on a home run, a home team that ends the game while it's batting wins by the least lead
    that ends it. Every other run counts, up to the cap, and this changes no result and no chance.
+   If it's the umpire's announcement that ends the game, the home team keeps its whole lead.
 9. The line score shows both teams' names in full.
+10. No play comes after an announced inning, no counted run is taken back, and both teams have the same
+    cap in any inning.
+11. The line never looks ahead: before its row, an announcement affects a game's chances only through
+    what's learned of the league.
 
 ## Other rules
 - A tie is half a win, so its line ends at 50%.
@@ -32,7 +41,20 @@ None.
   added to each inning's count, so one rainy day doesn't make a habit.
 - Once the team that's behind can't even tie, under the cap and the mercy rule, a game no longer
   counts toward how often games are called, whether it's stopped or played out.
-- Being called, or going on where games are often called, is a step of its own, and can get a caption.
+- A game that's announced during an inning, even between its halves, is learned as called at that row.
+- One that's announced before an inning's first play went on from the inning before. An inning's chance
+  of that is the games so announced, over five more than all that went on to it. Only games still in
+  doubt count, judged without any announcement.
+- Plays after an announcement are learned from as usual, but nothing after it counts toward calls.
+- Being called, or going on where games are often called or announced, is a step of its own, and can get
+  a caption.
+- An announcement is one step, in the next play's half, even if the line doesn't move. No "play goes on"
+  step comes before it. Its caption adds "There's no run cap." only if the inning would have had one,
+  and "That's the game." if it ends the game.
+- The chart marks an announcement with a dashed upright line, labeled "Last inning" below the plot.
+- A half with no play gets no figure in the line score.
+- An announced game ends by "time limit", even with a mercy rule's lead or in a scheduled last inning,
+  unless it's a walk-off or is called.
 - The game that's charted is among those learned from.
 - The chances suppose that no rally goes past 60 more runs. A real one still counts in full.
 - Until a game is over, its chance is written as no less than "<1%" and no more than ">99%".
