@@ -149,7 +149,7 @@ pub type Game {
   claim if @plays.last() is some(last) and @ending != :called and @score.home > @score.away {
     last.before.half.batting == :away
       or last.kind == :home_run
-      or league.is_least_lead(@rules, last.before.half.inning, @score.home - @score.away)
+      or league.is_least_lead(@rules, last.before, @score.home - @score.away)
   }
 
 pub fn Scorebook.new(rules: Rules) -> Scorebook {
@@ -241,6 +241,7 @@ pub fn Game.how_it_ended(self) -> Text {
     :played_out => @last_half().inning.with_noun("inning", "innings")
     :walk_off => "walk-off in the {inning}"
     :mercy => "mercy rule in the {inning}"
+    :time_limit => "time limit in the {inning}"
     :called => "called in the {inning}"
   }
 }

@@ -15,6 +15,7 @@ pub data Rules {
   innings: Innings,
   run_cap: Positive? = none,
   uncapped_from: Positive? = none,
+  uncapped_if_announced: Bool = false,
   mercy: List<Mercy> = [],
   extra_innings: Size? = none,  // With none, a tied game goes on until someone wins.
   extra_innings_bases: BasesText = "",
@@ -67,21 +68,32 @@ pub fn Score.of(self, side: Side) -> Size {
 // In this program, a lead is always the home team's, so it's negative if they're behind.
 pub fn Score.lead(self) -> Int { @home - @away }
 
-// A game as it stands before a play. `half_runs` have been counted in this half-inning so far.
-pub data Situation { half: HalfInning, diamond: Diamond, half_runs: Size, score: Score }
+// Whether the umpire has made this inning the last, and if so, whether it had started by then.
+pub type Announced = no | before_inning | during_inning
 
-// Only an umpire calls a game. The other endings follow from the rules.
-pub type Ending = played_out | walk_off | mercy | called
+// A game as it stands before a play. `half_runs` have been counted in this half-inning so far.
+pub data Situation {
+  half: HalfInning,
+  diamond: Diamond,
+  half_runs: Size,
+  score: Score,
+  announced: Announced = :no,
+}
+
+// Only an umpire calls a game. The other endings follow from the rules, and an announced inning's
+// is `time_limit` unless it's a walk-off.
+pub type Ending = played_out | walk_off | mercy | time_limit | called
 
 pub type Next = same_half(Situation) | next_half(Situation) | over(Ending)
 
-pub fn Rules.cap_in(self, inning: Int) -> Positive? {
+pub fn Rules.cap_in(self, inning: Int, announced: Announced) -> Positive? {
+  if @uncapped_if_announced and announced == :before_inning { return none }
   if @uncapped_from is some(first) and inning >= first { none } else { @run_cap }
 }
 
 // Returns how many of `runs` more runs count, in a half-inning that has `half_runs` already.
-pub fn Rules.counted(self, inning: Int, half_runs: Size, runs: Size) -> Size {
-  if @cap_in(inning) is some(cap) { min(runs, max(cap - half_runs, 0)) } else { runs }
+pub fn Rules.counted(self, inning: Int, announced: Announced, half_runs: Size, runs: Size) -> Size {
+  if @cap_in(inning, announced) is some(cap) { min(runs, max(cap - half_runs, 0)) } else { runs }
 }
 
 fn Rules.is_mercy(self, inning: Int, margin: Int) -> Bool {
@@ -89,23 +101,27 @@ fn Rules.is_mercy(self, inning: Int, margin: Int) -> Bool {
 }
 
 // Says whether the game ends at once, in the middle of this half-inning.
-fn Rules.ending_during(self, half: HalfInning, lead: Int) -> Ending? {
+fn Rules.ending_during(self, half: HalfInning, announced: Announced, lead: Int) -> Ending? {
   if half.batting == :away { return none }
-  if half.inning >= @innings and lead > 0 { return :walk_off }
+  if (half.inning >= @innings or announced != :no) and lead > 0 { return :walk_off }
   if @is_mercy(half.inning, lead) { :mercy } else { none }
 }
 
 // Returns how many of `runs` more runs come home before the game is over.
 fn Rules.before_ending(self, now: Situation, runs: Size) -> Size {
   for scored in 0..runs {
-    if @ending_during(now.half, now.score.lead() + scored) is not none { return scored }
+    if @ending_during(now.half, now.announced, now.score.lead() + scored) is not none {
+      return scored
+    }
   }
 
   runs
 }
 
 // Says whether the game ends with this half-inning.
-pub fn Rules.ending_after(self, half: HalfInning, lead: Int) -> Ending? {
+pub fn Rules.ending_after(self, half: HalfInning, announced: Announced, lead: Int) -> Ending? {
+  if announced != :no and (half.batting == :home or lead > 0) { return :time_limit }
+
   is_late = half.inning >= @innings
   if half.batting == :away {
     if is_late and lead > 0 { return :played_out }
@@ -124,12 +140,12 @@ pub fn Rules.is_out_of_reach(self, now: Situation) -> Bool {
   var deficit = now.score.lead().abs(), half = now.half
   while deficit > 0 {
     if half.batting == trailing {
-      cap = @cap_in(half.inning) else return false
+      cap = @cap_in(half.inning, now.announced) else return false
       deficit -= if half == now.half { cap - now.half_runs } else { cap }
     }
 
     lead = if trailing == :away { deficit } else { -deficit }
-    if deficit > 0 and @ending_after(half, lead) is not none { return true }
+    if deficit > 0 and @ending_after(half, now.announced, lead) is not none { return true }
     half = half.next()
   }
 
@@ -142,8 +158,8 @@ pub fn Rules.opening_diamond(self, inning: Int) -> Diamond {
   Diamond { outs: 0, bases }
 }
 
-fn Rules.opening(self, half: HalfInning, score: Score) -> Situation {
-  Situation { half, diamond: @opening_diamond(half.inning), half_runs: 0, score }
+fn Rules.opening(self, half: HalfInning, score: Score, announced: Announced = :no) -> Situation {
+  Situation { half, diamond: @opening_diamond(half.inning), half_runs: 0, score, announced }
 }
 
 pub fn Rules.first_pitch(self) -> Situation {
@@ -175,17 +191,20 @@ pub fn Rules.after(self, now: Situation, kind: Kind, move: Move) -> (Score, Next
         or (@run_cap is some(cap) and now.half_runs + gained >= cap))
   }
 
-  // A game ends before its last inning only by a mercy rule.
-  claim if result.1 is :over(_) and now.half.inning < @innings {
+  // A game ends before its last inning only by a mercy rule, or in an inning that was announced.
+  claim if result.1 is :over(_) and now.half.inning < @innings and now.announced == :no {
     any rule in @mercy {
       rule.after_inning <= now.half.inning and rule.lead <= (result.0.home - result.0.away).abs()
     }
   }
 
-  // No team bats on after its third out, or once it has reached a cap that holds in every inning.
+  // No team bats on after its third out, or once it has reached a cap that nothing has lifted.
+  spec is_open = @uncapped_if_announced and now.announced == :before_inning
   claim if result.1 is :same_half(later) {
     now.diamond.outs + move.outs < 3
-      and if @run_cap is some(cap) and @uncapped_from is none { later.half_runs < cap }
+      and if @run_cap is some(cap) and @uncapped_from is none and not is_open {
+        later.half_runs < cap
+      }
   }
 
   // No extra inning is played to settle a game that has a winner, or past the league's limit.
@@ -197,7 +216,8 @@ pub fn Rules.after(self, now: Situation, kind: Kind, move: Move) -> (Score, Next
   }
 
   half = now.half
-  within_cap = @counted(half.inning, now.half_runs, move.runs)
+  announced = now.announced
+  within_cap = @counted(half.inning, announced, now.half_runs, move.runs)
   runs = if kind == :home_run { within_cap } else { @before_ending(now, within_cap) }
   half_runs = now.half_runs + runs
   score = match half.batting {
@@ -205,14 +225,14 @@ pub fn Rules.after(self, now: Situation, kind: Kind, move: Move) -> (Score, Next
     :home => Score { ..now.score, home: now.score.home + runs }
   }
 
-  if @ending_during(half, score.lead()) is some(ending) { return (score, :over(ending)) }
+  if @ending_during(half, announced, score.lead()) is some(ending) { return (score, :over(ending)) }
 
-  is_capped = @cap_in(half.inning) is some(cap) and half_runs >= cap
+  is_capped = @cap_in(half.inning, announced) is some(cap) and half_runs >= cap
   if not (is_capped or now.diamond.is_ended_by(move)) {
     diamond = now.diamond.after(move)
-    return (score, :same_half(Situation { half, diamond, half_runs, score }))
+    return (score, :same_half(Situation { half, diamond, half_runs, score, announced }))
   }
 
-  if @ending_after(half, score.lead()) is some(ending) { return (score, :over(ending)) }
-  (score, :next_half(@opening(half.next(), score)))
+  if @ending_after(half, announced, score.lead()) is some(ending) { return (score, :over(ending)) }
+  (score, :next_half(@opening(half.next(), score, announced)))
 }

@@ -71,6 +71,38 @@ test "a tied game goes on for as many innings as the league allows" {
   expect ending(loaded(30, :home, 4, 4), last_out, Rules { innings: 6 }) is none
 }
 
+fn once(announced: Announced, now: Situation) -> Situation { Situation { ..now, announced } }
+
+test "an announced inning ends the game as a last inning does, but a tie stands" {
+  announced: Announced = each(:before_inning, :during_inning)
+  inning = each(2, 4, 6, 7)
+  rules = Rules { ..youth, extra_innings: each(none, some(1)) }
+  expect ending(once(announced, loaded(inning, :away, 3, each(4, 20))), last_out, rules)
+    == :time_limit
+  expect ending(once(announced, loaded(inning, :away, 4, 4)), last_out, rules) is none
+  expect ending(once(announced, loaded(inning, :home, 7, 4)), grand_slam, rules) == :walk_off
+  expect ending(once(announced, loaded(inning, :home, 8, 4)), grand_slam, rules) is none
+  expect ending(once(announced, loaded(inning, :home, each(4, 5, 20), 4)), last_out, rules)
+    == :time_limit
+}
+
+test "only an inning that's announced before it starts loses its cap, and only if the league says so" {
+  (uncapped_if_announced, announced, runs) = each(
+    (true, Announced.before_inning, 7),
+    (true, Announced.during_inning, 5),
+    (true, Announced.no, 5),
+    (false, Announced.before_inning, 5),
+  )
+
+  rules = Rules { ..youth, uncapped_if_announced }
+  top = once(announced, loaded(2, :away, 3, 0, half_runs: 3))
+  bottom = once(announced, loaded(2, :home, 9, 3, half_runs: 3))
+  expect rules.after(top, :home_run, grand_slam).0.away == runs
+  expect rules.after(bottom, :home_run, grand_slam).0.home == runs
+  expect rules.after(top, :strikeout, last_out).1 is :next_half(later)
+    and later.announced == announced
+}
+
 test "a rules file needs only the innings, and can't have a misspelled rule" {
   expect json.decode_strict<Rules>(`{"innings": 7}`) == Rules { innings: 7 }
   expect json.decode_strict<Rules>(`{"innings": 7, "cap": 5}`) fails json.Error { .. }

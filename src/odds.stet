@@ -56,7 +56,7 @@ fn Odds.during(self, half: HalfInning, diamond: Diamond, half_runs: Size, lead: 
 
   var total = 0.0
   for runs, chance in @rallies.chances(diamond) {
-    counted = @rules.counted(half.inning, half_runs, runs)
+    counted = @rules.counted(half.inning, :no, half_runs, runs)
     total += chance
       * @after(half, if half.batting == :home { lead + counted } else { lead - counted })
   }
@@ -67,7 +67,7 @@ fn Odds.during(self, half: HalfInning, diamond: Diamond, half_runs: Size, lead: 
 fn Odds.after(self, half: HalfInning, lead: Int) -> F64 {
   proved require is_within(lead, 1 << 58)
 
-  if @rules.ending_after(half, lead) is not none { return worth_of_final(lead) }
+  if @rules.ending_after(half, :no, lead) is not none { return worth_of_final(lead) }
 
   if half.batting == :away { return @opening(half.next(), lead) }
 

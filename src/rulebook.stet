@@ -10,14 +10,21 @@ pub spec fn is_first_pitch(now: Situation) -> Bool {
     and now.half_runs == 0
     and now.score.away == 0
     and now.score.home == 0
+    and now.announced == :no
 }
 
-// Returns the most runs that count in a half of this inning, or none if it has no cap.
-spec fn limit(rules: Rules, inning: Int) -> Positive? {
+// Returns the most runs that count in this half-inning, or none if it has no cap.
+pub spec fn limit(rules: Rules, now: Situation) -> Positive? {
   match rules.uncapped_from {
-    some(first) if first <= inning => none
+    some(first) if first <= now.half.inning => none
+    _ if now.announced == :before_inning and rules.uncapped_if_announced => none
     else => rules.run_cap
   }
+}
+
+// Says whether a team that's ahead at the end of this inning has won.
+spec fn is_last_inning(rules: Rules, now: Situation) -> Bool {
+  now.half.inning >= rules.innings or now.announced is :before_inning | :during_inning
 }
 
 spec fn has_mercy_lead(rules: Rules, inning: Int, ours: Int, theirs: Int) -> Bool {
@@ -25,21 +32,29 @@ spec fn has_mercy_lead(rules: Rules, inning: Int, ours: Int, theirs: Int) -> Boo
 }
 
 // Says how the game ends at this score, or returns none if it goes on.
-spec fn verdict(rules: Rules, half: HalfInning, score: Score, is_half_over: Bool) -> Ending? {
+spec fn verdict(rules: Rules, now: Situation, score: Score, is_half_over: Bool) -> Ending? {
+  half = now.half
   is_bottom = half.batting == :home
   is_inning_over = is_bottom and is_half_over
-  is_last = half.inning >= rules.innings
+  is_last = is_last_inning(rules, now)
 
   // A team can't win until the other has had its turn in this inning.
   if is_bottom or is_half_over {
     if is_last and score.home > score.away {
-      return if is_bottom { :walk_off } else { :played_out }
+      return if is_bottom {
+        :walk_off
+      } else if now.announced == :no {
+        :played_out
+      } else {
+        :time_limit
+      }
     }
 
     if has_mercy_lead(rules, half.inning, score.home, score.away) { return :mercy }
   }
 
   if is_inning_over {
+    if now.announced != :no { return :time_limit }  // Even a tie stands.
     if is_last and score.away > score.home { return :played_out }
     if has_mercy_lead(rules, half.inning, score.away, score.home) { return :mercy }
     if rules.extra_innings is some(extra) and half.inning >= rules.innings + extra {
@@ -67,7 +82,7 @@ spec fn opens_next_half(rules: Rules, half: HalfInning, later: Situation) -> Boo
 spec fn wins_with(rules: Rules, now: Situation, runs: Int) -> Bool {
   home = now.score.home + runs
   now.half.batting == :home
-    and ((now.half.inning >= rules.innings and home > now.score.away)
+    and ((is_last_inning(rules, now) and home > now.score.away)
       or has_mercy_lead(rules, now.half.inning, home, now.score.away))
 }
 
@@ -80,10 +95,10 @@ spec fn is_right_count(rules: Rules, now: Situation, kind: Kind, allowed: Int, r
 }
 
 // Says whether no smaller lead than this would end the game in the bottom of this inning.
-pub spec fn is_least_lead(rules: Rules, inning: Int, lead: Int) -> Bool {
-  if inning >= rules.innings { return lead == 1 }
+pub spec fn is_least_lead(rules: Rules, now: Situation, lead: Int) -> Bool {
+  if is_last_inning(rules, now) { return lead == 1 }
   every rule in rules.mercy {
-    if rule.after_inning <= inning { lead <= rule.lead }
+    if rule.after_inning <= now.half.inning { lead <= rule.lead }
   }
 }
 
@@ -96,13 +111,13 @@ pub spec fn is_by_the_book(
   score: Score,
   next: Next,
 ) -> Bool {
-  cap = limit(rules, now.half.inning)
+  cap = limit(rules, now)
   is_capped = cap is some(most) and now.half_runs + move.runs >= most
   allowed = if is_capped and cap is some(most) { max(most - now.half_runs, 0) } else { move.runs }
   runs = score.away + score.home - now.score.away - now.score.home
   outs = now.diamond.outs + move.outs
   is_half_over = outs >= 3 or is_capped
-  ending = verdict(rules, now.half, score, is_half_over)
+  ending = verdict(rules, now, score, is_half_over)
 
   is_right_count(rules, now, kind, allowed, runs)
     and score.away == now.score.away + (if now.half.batting == :away { runs } else { 0 })
@@ -112,10 +127,12 @@ pub spec fn is_by_the_book(
       :next_half(later) => ending is none
         and is_half_over
         and later.score == score
+        and later.announced == now.announced
         and opens_next_half(rules, now.half, later)
       :same_half(later) => ending is none
         and not is_half_over
         and later.score == score
+        and later.announced == now.announced
         and later.half == now.half
         and later.half_runs == now.half_runs + runs
         and later.diamond.outs == outs
