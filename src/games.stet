@@ -1,7 +1,7 @@
 // Replays a scorer's entries under the league's rules, to get a whole game or a reason to refuse
 // it.
 import unicode
-import ./league { Ending, HalfInning, Next, Rules, Score, Side, Situation }
+import ./league { Announcement, Ending, HalfInning, Next, Rules, Score, Side, Situation }
 import ./plays { Bases, Impossibility, Kind, Move, OutsMade, PlayRuns }
 
 // A name is empty if the scorer didn't give it.
@@ -17,7 +17,8 @@ pub data Entry {
   players: Players = Players {},
 }
 
-// Where a scorer says that a game was called. Any of it may be left out.
+// Where a scorer says that the umpire called a game, or announced its last inning. Any of it may be
+// left out.
 pub data Call {
   inning: league.Positive? = none,
   batting: Side? = none,
@@ -34,7 +35,8 @@ fn Call.fits(self, half: HalfInning, outs: Int, bases: Bases) -> Bool {
     and @runs is none | some(0)
 }
 
-// `runs` is how many of the move's runs counted, and `score` includes them.
+// `runs` is how many of the move's runs counted, and `score` includes them. `next` is where the
+// play left the game, before any `announcement` that followed it.
 pub data Play {
   before: Situation,
   kind: Kind,
@@ -43,6 +45,7 @@ pub data Play {
   runs: Size,
   score: Score,
   next: Next,
+  announcement: Announcement? = none,
 }
 
 pub data Teams { away: Text, home: Text }
@@ -62,6 +65,9 @@ pub type Refusal =
   | already_over(Score)
   | not_started
   | called_elsewhere(last: HalfInning)
+  | announced_too_soon
+  | announced_twice
+  | announced_elsewhere(expected: HalfInning)
   | not_over
 
 pub fn Refusal.message(self) -> Text {
@@ -72,6 +78,9 @@ pub fn Refusal.message(self) -> Text {
     :already_over(score) => "the game was already over, at {score.away}-{score.home}"
     :not_started => "a game can't be called before its first play"
     :called_elsewhere(last) => "a `called` row can't add runs or differ from the last play, in the {last.label()}. Add any missing plays, or leave its cells blank"
+    :announced_too_soon => "the last inning can't be announced before a game's first play"
+    :announced_twice => "this game's last inning has already been announced"
+    :announced_elsewhere(expected) => "a `last_inning` row can't add runs or differ from where the next play would start, in the {expected.label()}. Add any missing plays, or leave its cells blank"
     :not_over => "the game isn't over. If it was stopped here, add a row whose play is `called`"
   }
 }
@@ -92,6 +101,14 @@ spec fn position(half: HalfInning) -> Int {
 spec fn is_lawful(rules: Rules, play: Play) -> Bool {
   play.before.diamond.impossibility(play.kind, play.move) is none
     and league.is_by_the_book(rules, play.before, play.kind, play.move, play.score, play.next)
+    and if play.announcement is some(made) {
+      league.is_announced_by_the_book(rules, play.next, made)
+    }
+}
+
+// Returns where the game stood after a play and any announcement that followed it.
+spec fn left_at(play: Play) -> Next {
+  if play.announcement is some(made) { made.next } else { play.next }
 }
 
 spec fn leads_to(next: Next, now: Situation) -> Bool {
@@ -101,16 +118,14 @@ spec fn leads_to(next: Next, now: Situation) -> Bool {
 // Says whether the plays start at the first pitch, and each starts where the one before left off.
 spec fn is_in_sequence(played: [Play]) -> Bool {
   (played.is_empty() or league.is_first_pitch(played[0].before))
-    and every index in 1..played.size { leads_to(played[index - 1].next, played[index].before) }
+    and every index in 1..played.size { leads_to(left_at(played[index - 1]), played[index].before) }
 }
 
 // A game that's still being read.
 pub type Scorebook { pub readonly rules: Rules, plays: List<Play>, score: Score, next: Next }
   // No half-inning counts more runs than its cap.
-  claim every half: HalfInning {
-    if @rules.run_cap is some(cap) {
-      runs_in(@plays, half) <= cap or (@rules.uncapped_from is some(first) and first <= half.inning)
-    }
+  claim every play in @plays {
+    if league.limit(@rules, play.before) is some(cap) { runs_in(@plays, play.before.half) <= cap }
   }
   claim @score.away == runs_for(@plays, :away) and @score.home == runs_for(@plays, :home)
   claim if @next is :same_half(now) | :next_half(now) {
@@ -120,7 +135,7 @@ pub type Scorebook { pub readonly rules: Rules, plays: List<Play>, score: Score,
   }
   claim if @plays.last() is some(last) {
     last.score == @score
-      and (last.next == @next or (@next == :over(:called) and last.next is not :over(_)))
+      and (left_at(last) == @next or (@next == :over(:called) and left_at(last) is not :over(_)))
   } else {
     @next is :next_half(now) and league.is_first_pitch(now)
   }
@@ -139,14 +154,15 @@ pub type Game {
   claim @plays.size > 0
   claim every play in @plays { is_lawful(@rules, play) }
   claim is_in_sequence(@plays)
-  // The final score is the runs that counted, and a game that wasn't called ends on its last play.
+  // The final score is the runs that counted, and a game that wasn't called ends on its last play
+  // or the announcement after it.
   claim @score.away == runs_for(@plays, :away) and @score.home == runs_for(@plays, :home)
   claim if @plays.last() is some(last) {
-    last.score == @score and @ending == if last.next is :over(how) { how } else { :called }
+    last.score == @score and @ending == if left_at(last) is :over(how) { how } else { :called }
   }
   // Except on a home run, a home team that ends the game while it's batting wins by the least lead
-  // that ends it.
-  claim if @plays.last() is some(last) and @ending != :called and @score.home > @score.away {
+  // that ends it. When the umpire ends it, by a call or an announcement, the lead stays as it was.
+  claim if @plays.last() is some(last) and last.next is :over(_) and @score.home > @score.away {
     last.before.half.batting == :away
       or last.kind == :home_run
       or league.is_least_lead(@rules, last.before, @score.home - @score.away)
@@ -201,6 +217,20 @@ pub fn Scorebook.add(edit self, entry: Entry) {
   @plays.push(Play { before, kind: entry.kind, move, players: entry.players, runs, score, next })
   @score = score
   @next = next
+}
+
+// Makes the inning of the next play the game's last, as an umpire does when time runs short.
+pub fn Scorebook.announce(edit self, call: Call = Call {}) {
+  now = @situation()
+  if @plays.is_empty() { fail Refusal.announced_too_soon }
+  if now.announced != :no { fail Refusal.announced_twice }
+  if not call.fits(now.half, now.diamond.outs, now.diamond.bases) {
+    fail Refusal.announced_elsewhere(now.half)
+  }
+
+  made = @rules.announcement(@next)
+  @plays[@plays.size - 1].announcement = made
+  @next = made.next
 }
 
 // Ends the game as it stands, as an umpire does for time, rain or darkness.

@@ -52,6 +52,23 @@ test "a game that stops short has to be called" {
   expect book.finish("g", teams).how_it_ended() == "called in the 1st"
 }
 
+test "no play follows an announcement that ends the game, or the inning that was announced" {
+  var book = Scorebook(Rules { innings: 6 })
+  book.strike_out_side(top)
+  if each(true, false) {
+    book.add(homer(bottom))
+    book.announce()
+  } else {
+    book.announce()
+    expect book.finish("g", teams) fails :not_over
+    book.strike_out_side(bottom)
+  }
+
+  expect book.add(homer(each(bottom, bottom.next()))) fails :already_over(_)
+  expect book.call() fails :already_over(_)
+  expect book.finish("g", teams).how_it_ended() == "time limit in the 1st"
+}
+
 test "an entry has to follow from the one before" {
   var book = Scorebook(one_inning)
   expect book.add(homer(bottom)) fails :wrong_half(HalfInning { inning: 1, batting: :away })

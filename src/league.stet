@@ -168,6 +168,33 @@ pub fn Rules.first_pitch(self) -> Situation {
   @opening(HalfInning { inning: 1, batting: :away }, Score {})
 }
 
+// The umpire's word that the inning of `half`, where the next play would be, is the last.
+pub data Announcement { half: HalfInning, lifts_cap: Bool, next: Next }
+
+// Returns what it does to announce the last inning, when the game would have gone on to `next`.
+pub fn Rules.announcement(self, next: Next) -> Announcement {
+  proved require next is not :over(_)
+  claim is_announced_by_the_book(self, next, result)
+
+  :same_half(now) | :next_half(now) = next else panic("the game isn't over")
+  half = now.half
+  is_new_inning = next is :next_half(_) and half.batting == :away
+  later = Situation {
+    ..now,
+    announced: if is_new_inning { :before_inning } else { :during_inning },
+  }
+
+  Announcement {
+    half,
+    lifts_cap: @cap_in(half.inning, later.announced) != @cap_in(half.inning, now.announced),
+    next: match next {
+      _ if half.batting == :home and now.score.lead() > 0 => :over(:time_limit)
+      :next_half(_) => :next_half(later)
+      else => :same_half(later)
+    },
+  }
+}
+
 // Returns the score after a play, and what comes next.
 pub fn Rules.after(self, now: Situation, kind: Kind, move: Move) -> (Score, Next) {
   claim is_by_the_book(self, now, kind, move, result.0, result.1)

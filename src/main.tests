@@ -230,14 +230,19 @@ const walks: List<Text> = ["walk,0,1,0", "walk,0,12,0", "walk,0,123,0"]
 const homer: List<Text> = ["home_run,0,,1"]
 const grand_slam: List<Text> = walks + ["home_run,0,,4"]
 const three_run_double: List<Text> = walks + ["double,0,2,3"]
+const announced: List<Text> = ["last_inning,,,"]
+const called: List<Text> = ["called,,,"]
 
-// Saves the rules and the games, each of which is a list of the plays in each half-inning.
+// Saves the rules and the games, each of which is a list of the plays in each half-inning. An
+// umpire's row that ends in blanks has its inning and half blank too.
 fn write_league(rules: Str, season: List<List<List<Text>>>, teams: Str = "Otters,Herons") {
   var text = "game,away,home,inning,half,play,outs,bases,runs\n"
   for game, halves in season {
     for half, rows in halves {
       place = "{half / 2 + 1},{["top", "bottom"][half % 2]}"
-      for row in rows { text.add("{game + 1},{teams},{place},{row}\n") }
+      for row in rows {
+        text.add("{game + 1},{teams},{if row.ends_with(",,,") { "," } else { place[..] }},{row}\n")
+      }
     }
   }
 
@@ -367,5 +372,93 @@ test "the line score tells apart two teams whose names begin alike" with scenari
     expect run_command("chart -r league.json plays.csv --game 1 --out game.svg") == CommandResult {}
     words = words_on(read_file("game.svg") else panic("it wasn't saved"))
     expect words.contains("|1st|0|1|Final|Springfield 10U Blue|0|Springfield 10U Gold|1|")
+  })
+}
+
+test "an announced inning is the last, and a tie stands" with scenarios {
+  with_tool(() => {
+    write_league(`{"innings": 6}`, [
+      [homer + strikeouts, strikeouts, announced + strikeouts, strikeouts],
+      [strikeouts, homer + strikeouts, ["last_inning,0,,0"] + strikeouts],
+      [strikeouts, strikeouts, strikeouts, announced + three_run_double],
+      [strikeouts, strikeouts, announced + strikeouts, strikeouts],
+      [strikeouts, homer + homer + homer + ["walk,0,1,0", "last_inning,0,1,0"]],
+      [homer + strikeouts, strikeouts, announced + strikeouts[..1] + called],
+    ])
+    expect run_command("games -r league.json plays.csv").stdout == """
+      Game  Teams             Final score         Ending
+      1     Otters at Herons  Otters 1, Herons 0  time limit in the 2nd
+      2     Otters at Herons  Herons 1, Otters 0  time limit in the 2nd
+      3     Otters at Herons  Herons 1, Otters 0  walk-off in the 2nd
+      4     Otters at Herons  Otters 0, Herons 0  time limit in the 2nd
+      5     Otters at Herons  Herons 3, Otters 0  time limit in the 1st
+      6     Otters at Herons  Otters 1, Herons 0  called in the 2nd
+
+      """
+  })
+}
+
+test "an inning that's announced after its first play keeps its cap, in both halves"
+    with scenarios {
+  with_tool(() => {
+    write_league(`{"innings": 6, "run_cap": 2, "uncapped_if_announced": true}`, [
+      [
+        grand_slam,
+        strikeouts,
+        announced + grand_slam + strikeouts,
+        grand_slam + homer + strikeouts,
+      ],
+      [strikeouts, strikeouts, homer + announced + grand_slam, grand_slam],
+      [strikeouts, strikeouts, announced + strikeouts, grand_slam],
+      [strikeouts, strikeouts, strikeouts, announced + grand_slam],
+    ])
+    expect run_command("games -r league.json plays.csv").stdout == """
+      Game  Teams             Final score         Ending
+      1     Otters at Herons  Otters 6, Herons 5  time limit in the 2nd
+      2     Otters at Herons  Otters 2, Herons 2  time limit in the 2nd
+      3     Otters at Herons  Herons 4, Otters 0  walk-off in the 2nd
+      4     Otters at Herons  Herons 2, Otters 0  walk-off in the 2nd
+
+      """
+  })
+}
+
+test "an extra inning can be announced, and keeps its starting runners" with scenarios {
+  stranded = [1, 2, 3].map(outs => "strikeout,{outs},2,0")
+  one_run: List<Text> = ["single,0,1,1"] + [1, 2, 3].map(outs => "strikeout,{outs},1,0")
+  with_tool(() => {
+    write_league(`{"innings": 1, "run_cap": 2, "extra_innings": 3, "extra_innings_bases": "2"}`, [
+      [strikeouts, strikeouts, ["last_inning,0,2,0", "home_run,0,,2"], ["home_run,0,,2"]],
+      [strikeouts, announced + strikeouts],
+      [strikeouts, strikeouts, stranded, stranded, one_run, stranded],
+    ])
+    expect run_command("games -r league.json plays.csv").stdout == """
+      Game  Teams             Final score         Ending
+      1     Otters at Herons  Otters 2, Herons 2  time limit in the 2nd
+      2     Otters at Herons  Otters 0, Herons 0  time limit in the 1st
+      3     Otters at Herons  Otters 1, Herons 0  3 innings
+
+      """
+  })
+}
+
+test "an announcement in the inning that just ended, or a second one, is refused with its line"
+    with scenarios {
+  with_tool(() => {
+    write_league(`{"innings": 6}`, [
+      [homer + strikeouts, strikeouts, announced + strikeouts, strikeouts],
+    ])
+    text = read_file("plays.csv") else panic("it was written")
+    write_file("plays.csv", text.replace(",,last_inning", "1,bottom,last_inning"))
+    expect run_command("games -r league.json plays.csv") == refused(
+      1,
+      "plays.csv:9: a `last_inning` row can't add runs or differ from where the next play would start, in the top of the 2nd. Add any missing plays, or leave its cells blank",
+    )
+
+    write_league(`{"innings": 6}`, [
+      [homer + strikeouts, strikeouts, announced + strikeouts, announced + strikeouts],
+    ])
+    expect run_command("games -r league.json plays.csv")
+      == refused(1, "plays.csv:13: this game's last inning has already been announced")
   })
 }

@@ -87,7 +87,7 @@ fn read_entry(row: Row) -> Entry {
   half = HalfInning { inning: read_inning(row), batting: read_batting(row) }
   kind = Kind.from_name(play_name(row)) else {
     known = Kind.all.map(each_kind => each_kind.name).join(", ")
-    fail BadRow { message: "`play` must be one of {known}, or called" }
+    fail BadRow { message: "`play` must be one of {known}, last_inning or called" }
   }
 
   players = Players {
@@ -117,7 +117,11 @@ fn Draft.add(edit self, row: Row) {
   }
 
   {
-    if play_name(row) == "called" { @book.call(read_call(row)) } else { @book.add(read_entry(row)) }
+    match play_name(row) {
+      "called" => @book.call(read_call(row))
+      "last_inning" => @book.announce(read_call(row))
+      else => @book.add(read_entry(row))
+    }
   } catch Refusal(why) {
     fail BadRow { message: why.message() }
   }

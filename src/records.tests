@@ -174,6 +174,53 @@ test "a `called` row is accepted just when all that it says is true of the game"
   }
 }
 
+test "a `last_inning` row is refused before the first play, after the end and a second time" {
+  rows = walk_off.lines().map(row => "{row}\n")
+  last = "g1,Otters,Herons,,,{each("last_inning", "Last inning")},,,,\n"
+  expect problems(header + last + walk_off)
+    == ["a.csv:2: the last inning can't be announced before a game's first play"]
+  expect problems(header + walk_off + last) == ["a.csv:6: the game was already over, at 0-1"]
+  expect problems(header + rows[0] + "g1,Otters,Herons,,,called,,,,\n" + last)
+    == ["a.csv:4: the game was already over, at 0-0"]
+  expect problems(header + rows[0] + last + last)
+    == ["a.csv:4: this game's last inning has already been announced"]
+}
+
+// The row takes some of its cells from a nearby play. That says where the next play starts only if
+// it's the play just before, in the same half-inning.
+test "a `last_inning` row is accepted just when all that it says is true of the next play's start" (
+  seed: u64,
+  shift: u8,
+  is_filled: [Bool; 5],
+) {
+  rules = Rules { innings: 3, run_cap: 3, extra_innings: 1, extra_innings_bases: "2" }
+  rows = sandlot.season(seed, 1, rules).csv.lines()
+
+  // Each has a row's inning, half, outs, bases and runs.
+  cells = rows.map(row => [3, 4, 6, 7, 8].map(column => "{row.split(',').list()[column]}"))
+  for last in 1..rows.size - 1 {
+    next = cells[last + 1]
+    truth: List<Text> = if next[1] == cells[last][1] {
+      cells[last][..4] + ["0"]
+    } else {
+      next[..2] + ["0", if next[0] == "4" { "2" } else { "" }, "0"]
+    }
+
+    source = if shift % 4 == 3 { truth } else { cells[min(last + Int(shift % 4), rows.size - 1)] }
+    said = List.filled_by(5, place => if is_filled[place] { source[place] } else { "" })
+    row = "1,Otters,Herons,{said[0]},{said[1]},last_inning,{said[2..].join(",")},,,,"
+    text = "{rows[..last + 1].join("\n")}\n{row}\n1,Otters,Herons,,,called,,,,,,,\n"
+
+    // The `called` row may be refused, since the announcement can end the game.
+    is_refused = read([File { name: "a.csv", text }], rules).is_empty() catch e {
+      e.problems[0].line == last + 2
+    }
+
+    expect (row, is_refused)
+      == (row, [0, 1, 2, 3, 4].any(at => said[at] != "" and said[at] != truth[at]))
+  }
+}
+
 test "a file that isn't a table of plays is refused" {
   expect problems("game,away\n") == ["a.csv:1: there's no column named `home`"]
   expect problems("") == ["a.csv:1: there's no column named `game`"]
@@ -192,7 +239,7 @@ test "damaged records are read or refused, and never panic" (position: u16, new_
 // A game that's read without a problem has ended each half-inning just where the other umpire did.
 test "games end as an independent umpire ends them" (seed: u64, small: sandlot.SmallRules) {
   rules = small.rules()
-  made = sandlot.season(seed, 4, rules, sandlot.Style { time_limit: 0.2 })
+  made = sandlot.season(seed, 4, rules, each(sandlot.Style { time_limit: 0.2 }, sandlot.hurried))
   season = read([File { name: "made.csv", text: made.csv }], rules)
   expect season.map(game => (Int(game.score.away), Int(game.score.home))) == made.finals
 }

@@ -139,3 +139,20 @@ pub spec fn is_by_the_book(
         and later.diamond.bases == move.bases
     }
 }
+
+// Says whether `made` is just what the rules make of announcing the last inning, when the game
+// would have gone on to `next`.
+pub spec fn is_announced_by_the_book(rules: Rules, next: Next, made: Announcement) -> Bool {
+  :same_half(now) | :next_half(now) = next else return false
+  has_started = next is :same_half(_) or now.half.batting == :home
+  has_won = now.half.batting == :home and now.score.home > now.score.away
+  later = Situation { ..now, announced: if has_started { :during_inning } else { :before_inning } }
+
+  made.half == now.half
+    and made.lifts_cap == (limit(rules, now) is not none and limit(rules, later) is none)
+    and match made.next {
+      :over(how) => has_won and how == :time_limit
+      :same_half(resumed) => not has_won and next is :same_half(_) and resumed == later
+      :next_half(resumed) => not has_won and next is :next_half(_) and resumed == later
+    }
+}

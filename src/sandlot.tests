@@ -15,8 +15,17 @@ pub const youth_rules = Rules {
 }
 
 // The chance of a walk in a turn at bat, and of running out of time after the 4th or a later
-// inning.
-pub data Style { walks: F64 = 0.2, time_limit: F64 = 0.0 }
+// inning. The others are of announcing the last inning before one starts, and before any other
+// play.
+pub data Style {
+  walks: F64 = 0.2,
+  time_limit: F64 = 0.0,
+  announces_early: F64 = 0.0,
+  announces_late: F64 = 0.0,
+}
+
+// A league whose games end in every way that there is.
+pub const hurried = Style { time_limit: 0.3, announces_early: 0.15, announces_late: 0.01 }
 
 // `finals` has each game's away and home runs, and `line_scores` each team's in every half-inning
 // that it batted in.
@@ -119,15 +128,26 @@ type Match {
   line_score: [List<Int>; 2] = [[], []],
   turns: [Int; 2] = [0, 0],
   csv: Text = "",
+  is_announced: Bool = false,
+  is_uncapped: Bool = false,
 }
 
 fn Match.write(edit self, cells: Str) {
   @csv.add("{@id},{@clubs[0].title},{@clubs[1].title},{cells}\n")
 }
 
+// Announces the last inning with this chance, and says whether it did.
+fn Match.may_announce(edit self, edit rng: random.Rng, chance: F64) -> Bool {
+  // A league that never announces draws nothing, so that its seeds keep their games.
+  if @is_announced or chance == 0.0 or not rng.chance(chance) { return false }
+  @is_announced = true
+  @write(",,last_inning,,,,,,,")
+  true
+}
+
 fn Match.has_won(self, team: Int, inning: Int, rules: Rules) -> Bool {
   margin = @score[team] - @score[1 - team]
-  (inning >= rules.innings and margin > 0)
+  ((inning >= rules.innings or @is_announced) and margin > 0)
     or rules.mercy.any(rule => rule.after_inning <= inning and rule.lead <= margin)
 }
 
@@ -141,6 +161,7 @@ fn Match.play_half(
 ) {
   var field = Field {}, allowed = rules.run_cap else 1_000_000
   if rules.uncapped_from is some(first) and first <= inning { allowed = 1_000_000 }
+  if @is_uncapped { allowed = 1_000_000 }
   if inning > rules.innings {
     for digit in rules.extra_innings_bases.bytes {
       field.bases[Int(digit - '1')] = @clubs[team].player(@turns[team] + 9 - Int(digit - '0'))
@@ -148,6 +169,9 @@ fn Match.play_half(
   }
 
   while field.outs < 3 and allowed > 0 and not (team == 1 and @has_won(1, inning, rules)) {
+    has_started = team == 1 or @line_score[0].size == inning
+    if has_started and @may_announce(edit rng, style.announces_late) { continue }
+
     field.runs = 0
     field.runner = ""
     batter = @clubs[team].player(@turns[team])
@@ -180,10 +204,14 @@ fn Match.play_half(
 
 fn Match.play(edit self, edit rng: random.Rng, rules: Rules, style: Style) {
   for inning in 1..=rules.innings + (rules.extra_innings else 1_000_000) {
+    if inning > 1 and @may_announce(edit rng, style.announces_early) {
+      @is_uncapped = rules.uncapped_if_announced
+    }
+
     if inning > 4 and rng.chance(style.time_limit) { return @write(",,called,,,,,,,") }
     @play_half(edit rng, inning, 0, rules, style)
     @play_half(edit rng, inning, 1, rules, style)
-    if @has_won(0, inning, rules) or @has_won(1, inning, rules) { return }
+    if @is_announced or @has_won(0, inning, rules) or @has_won(1, inning, rules) { return }
   }
 }
 
@@ -231,6 +259,7 @@ pub data SmallRules {
   mercy: (Few, Few)?,
   extra: Few?,
   has_runners: Bool,
+  uncapped_if_announced: Bool,
 }
 
 pub fn SmallRules.rules(self) -> Rules {
@@ -238,6 +267,7 @@ pub fn SmallRules.rules(self) -> Rules {
     innings: @innings,
     run_cap: @cap,
     uncapped_from: @uncapped_from,
+    uncapped_if_announced: @uncapped_if_announced,
     mercy: if @mercy is some((lead, after_inning)) {
       [league.Mercy { lead, after_inning }]
     } else {
