@@ -16,7 +16,10 @@ const borrowed_games = 5
 // How often each move is made.
 pub type Weights = Map<Move, F64>
 
-pub type Habits { chances: Map<Diamond, Weights>, call_chances: Map<Int, F64> }
+// For each inning, the chance that a game is called after it, and that it's announced as the last.
+data TimeLimits { calls: Map<Int, F64>, announcements: Map<Int, F64> }
+
+pub type Habits { chances: Map<Diamond, Weights>, time_limits: TimeLimits }
 
 data Sighting { diamond: Diamond, kind: Kind, move: Move }
 
@@ -26,20 +29,39 @@ pub fn Habits.next_moves(self, diamond: Diamond) -> read Weights {
 }
 
 // Returns the chance that a game which is still in doubt is called after this inning.
-pub fn Habits.call_chance(self, inning: Int) -> F64 { @call_chances.get(inning) else 0.0 }
+pub fn Habits.call_chance(self, inning: Int) -> F64 { @time_limits.calls.get(inning) else 0.0 }
+
+// Returns the chance that this inning, if it's reached, is announced as the last before it starts.
+pub fn Habits.announcement_chance(self, inning: Int) -> F64 {
+  @time_limits.announcements.get(inning) else 0.0
+}
 
 // Says whether the rules would have the game go on after this play, with its result still in doubt.
 fn is_open_after(game: Game, play: Play) -> Bool {
   play.next is :same_half(now) | :next_half(now) and not game.rules.is_out_of_reach(now)
 }
 
-// A game that's called during an inning counts as called after it. One that's out of reach doesn't
-// count either way, since a league may stop those and still play every close game out.
-fn learn_calls(season: [Game]) -> Map<Int, F64> {
-  var calls = Map<Int, Int>(), went_on = Map<Int, Int>()
+// A game that's called or announced during an inning counts as called after it. One that's out of
+// reach doesn't count either way, since a league may stop those and still play every close game
+// out.
+fn learn_time_limits(season: [Game]) -> TimeLimits {
+  var calls = Map<Int, Int>(), went_on = Map<Int, Int>(), announced = Map<Int, Int>()
   for game in season {
     for index, play in game.plays {
       inning = play.before.half.inning
+      if play.announcement is some(made) {
+        if is_open_after(game, play) {
+          if made.half.inning > inning {
+            went_on.increment(inning)
+            announced.increment(made.half.inning)
+          } else {
+            calls.increment(inning)
+          }
+        }
+
+        break  // Nothing after an announcement counts, not even a call.
+      }
+
       if game.plays.get(index + 1) is some(following) {
         if following.before.half.inning > inning and is_open_after(game, play) {
           went_on.increment(inning)
@@ -50,9 +72,15 @@ fn learn_calls(season: [Game]) -> Map<Int, F64> {
     }
   }
 
-  Map.of_pairs(calls.map((inning, called) => {
-    (inning, F64(called) / F64(called + (went_on.get(inning) else 0) + borrowed_games))
-  }))
+  TimeLimits {
+    calls: Map.of_pairs(calls.map((inning, called) => {
+      (inning, F64(called) / F64(called + (went_on.get(inning) else 0) + borrowed_games))
+    })),
+    announcements: Map.of_pairs(announced.map((inning, count) => {
+      reached = went_on.get(inning - 1) else panic("each of them went on to it")
+      (inning, F64(count) / F64(reached + borrowed_games))
+    })),
+  }
 }
 
 // Adds a move that was made in some other situation.
@@ -117,5 +145,5 @@ pub fn learn(season: [Game]) -> Habits {
   }
 
   chances = Map.of(plays.all_diamonds(), diamond => (diamond, learn_diamond(diamond, sightings)))
-  Habits { chances, call_chances: learn_calls(season) }
+  Habits { chances, time_limits: learn_time_limits(season) }
 }

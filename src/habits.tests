@@ -54,7 +54,7 @@ test "no one play, anywhere, moves more than 2.5% of any situation's chances" (
 }
 
 test "every play of every game counts toward its own situation" {
-  season = sandlot.played(3, 200)
+  season = sandlot.played(3, 200, style: each(sandlot.Style {}, sandlot.hurried))
   habits = learn(season)
   played = season.flat_map(game => game.plays)
   for diamond in plays.all_diamonds() {
@@ -124,7 +124,8 @@ fn is_still_open(rules: Rules, now: Situation) -> Bool {
   }
 }
 
-// Returns the game as it would be if it were called after its first `count` plays.
+// Returns the game as it would be if it were called after its first `count` plays, with no
+// announcement.
 fn called_after(game: Game, count: Int, rules: Rules) -> Game {
   var book = games.Scorebook(rules)
   for play in game.plays[..count] {
@@ -148,7 +149,7 @@ test "a call is learned from just when the game could still have been won or tie
   rules = small.rules()
   game = sandlot.played(seed, 1, rules)[0]
   for count in 1..game.plays.size {
-    is_learned = not learn_calls([called_after(game, count, rules)]).is_empty()
+    is_learned = not learn_time_limits([called_after(game, count, rules)]).calls.is_empty()
     expect (count, is_learned) == (count, is_still_open(rules, game.plays[count].before))
   }
 }
@@ -166,5 +167,68 @@ test "it changes no chance of a call whether a league plays out its hopeless gam
     }
   })
 
-  expect learn_calls(stopped) == learn_calls(season)
+  expect learn_time_limits(stopped) == learn_time_limits(season)
+}
+
+test "announcements are learned from the games that went on to each inning" {
+  habits = learn(sandlot.played(1, 400, style: sandlot.Style { announces_early: 0.3 }))
+  expect habits.announcement_chance(1) == 0.0
+  for inning in 2..=4 {
+    expect 0.23 < habits.announcement_chance(inning) < 0.37 and habits.call_chance(inning) == 0.0
+  }
+
+  // In the only game, the 2nd is announced.
+  expect learn(sandlot.played(1, 1, style: sandlot.Style { announces_early: 1.0 }))
+      .announcement_chance(2)
+    == 1.0 / 6.0
+}
+
+// The model counts games, one inning at a time, where the program makes one pass over the plays.
+test "calls and announcements are learned just as the league's games had them" (
+  seed: u64,
+  small: sandlot.SmallRules,
+) {
+  rules = Rules { ..small.rules(), innings: each(small.innings, 7) }
+  season = sandlot.played(seed, 12, rules, sandlot.hurried)
+  habits = learn(season)
+
+  // Each game's plays as far as any announcement, and whether there was one.
+  openings = season.map(game => match game.plays.find_where(play => play.announcement is not none) {
+    some(index) => (copy game.plays[..index + 1], true)
+    none => (game.plays, false)
+  })
+
+  for inning in 1..=9 {
+    var called = 0, went_on = 0, announced = 0
+    for (played, is_announced) in openings {
+      index = played.find_last_where(play => play.before.half.inning == inning) else continue
+      :same_half(now) | :next_half(now) = played[index].next else continue
+      if not is_still_open(rules, now) { continue }
+      if index < played.size - 1 {
+        went_on += 1
+      } else if is_announced and now.half.inning > inning {
+        went_on += 1
+        announced += 1
+      } else {
+        called += 1
+      }
+    }
+
+    expect habits.call_chance(inning) == F64(called) / F64(called + went_on + 5)
+    expect habits.announcement_chance(inning + 1) == F64(announced) / F64(went_on + 5)
+  }
+}
+
+test "a game that's announced during an inning is learned as if it were called at that row" (
+  seed: u64,
+  small: sandlot.SmallRules,
+) {
+  rules = small.rules()
+  season = sandlot.played(seed, 6, rules, sandlot.Style { announces_late: 0.05 })
+  stopped = season.map(game => match game.plays.find_where(play => play.announcement is not none) {
+    some(index) => called_after(game, index + 1, rules)
+    none => game
+  })
+
+  expect learn_time_limits(stopped) == learn_time_limits(season)
 }
