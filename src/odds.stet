@@ -1,6 +1,6 @@
 // Works backward from the last inning, to find the home team's chance from any situation.
 import ./habits { Habits }
-import ./league { HalfInning, Rules, Score, Side, Situation }
+import ./league { Announced, HalfInning, Rules, Score, Side, Situation }
 import ./plays { Diamond }
 import ./rallies { Rallies }
 
@@ -9,13 +9,14 @@ pub const certain = 1_000_000
 pub type Chance = Int where 0 <= it <= certain
 
 // `openings` has the chance at the start of each scheduled half-inning, for each lead from -reach
-// to reach. No team can come back from more than that.
+// to reach. No team can come back from more than that. An inning that this league ever announces
+// before it starts is there both ways.
 pub type Odds {
   rules: Rules,
   habits: Habits,
   rallies: Rallies,
   reach: Int,
-  openings: Map<HalfInning, List<F64>>,
+  openings: Map<(HalfInning, Announced), List<F64>>,
 }
   claim 0 <= @reach <= 99 * rallies.longest
   claim every _, by_lead in @openings { by_lead.size == 2 * @reach + 1 }
@@ -24,14 +25,19 @@ pub fn Odds.new(rules: Rules, habits: Habits) -> Odds {
   reach = rules.innings * rallies.longest
   var odds = Odds { rules, habits, rallies: Rallies(habits), reach, openings: Map() }
   for inning in reverse 1..=rules.innings {
-    for batting in reverse Side.all {
-      half = HalfInning { inning, batting }
-      odds.openings[half] =
-        List.filled_by(2 * reach + 1, index => odds.opening(half, index - reach))
-    }
+    odds.add_openings(inning, :no)
+    if odds.habits.announcement_chance(inning) > 0.0 { odds.add_openings(inning, :before_inning) }
   }
 
   odds
+}
+
+fn Odds.add_openings(edit self, inning: league.Positive, announced: Announced) {
+  for batting in reverse Side.all {
+    half = HalfInning { inning, batting }
+    @openings[(half, announced)] =
+      List.filled_by(2 * @reach + 1, index => @opening(half, announced, index - @reach))
+  }
 }
 
 fn worth_of_final(lead: Int) -> F64 {
@@ -41,40 +47,58 @@ fn worth_of_final(lead: Int) -> F64 {
 // A lead starts as the difference of two scores, so a rally on top of it can't overflow.
 spec fn is_within(lead: Int, limit: Int) -> Bool { -limit <= lead <= limit }
 
-fn Odds.opening(self, half: HalfInning, lead: Int) -> F64 {
+fn Odds.opening(self, half: HalfInning, announced: Announced, lead: Int) -> F64 {
   proved require is_within(lead, 1 << 58)
 
   if lead.abs() > @reach { return worth_of_final(lead) }
-  if @openings.get(half) is some(by_lead) { return by_lead[lead + @reach] }
-  @during(half, @rules.opening_diamond(half.inning), 0, lead)
+  if @openings.get((half, announced)) is some(by_lead) { return by_lead[lead + @reach] }
+  @during(half, announced, @rules.opening_diamond(half.inning), 0, lead)
 }
 
 // A rally that ends the game early needs no special case. If it went on, the home team would only
 // win by more.
-fn Odds.during(self, half: HalfInning, diamond: Diamond, half_runs: Size, lead: Int) -> F64 {
+fn Odds.during(
+  self,
+  half: HalfInning,
+  announced: Announced,
+  diamond: Diamond,
+  half_runs: Size,
+  lead: Int,
+) -> F64 {
   proved require is_within(lead, 1 << 56)
 
   var total = 0.0
   for runs, chance in @rallies.chances(diamond) {
-    counted = @rules.counted(half.inning, :no, half_runs, runs)
+    counted = @rules.counted(half.inning, announced, half_runs, runs)
     total += chance
-      * @after(half, if half.batting == :home { lead + counted } else { lead - counted })
+      * @after(half, announced, if half.batting == :home { lead + counted } else { lead - counted })
   }
 
   total
 }
 
-fn Odds.after(self, half: HalfInning, lead: Int) -> F64 {
+fn Odds.after(self, half: HalfInning, announced: Announced, lead: Int) -> F64 {
   proved require is_within(lead, 1 << 58)
 
-  if @rules.ending_after(half, :no, lead) is not none { return worth_of_final(lead) }
+  if @rules.ending_after(half, announced, lead) is not none { return worth_of_final(lead) }
 
-  if half.batting == :away { return @opening(half.next(), lead) }
+  if half.batting == :away { return @opening(half.next(), announced, lead) }
 
   // The teams have the same habits, so extra innings are an even contest, however many there are.
   if half.inning >= @rules.innings { return 0.5 }
   called = @habits.call_chance(half.inning)
-  called * worth_of_final(lead) + (1.0 - called) * @opening(half.next(), lead)
+  called * worth_of_final(lead) + (1.0 - called) * @going_on_to(half.next(), lead)
+}
+
+// Returns the chance once there's time for the inning that starts with `top`, before it's known
+// whether it will be announced as the last.
+fn Odds.going_on_to(self, top: HalfInning, lead: Int) -> F64 {
+  proved require is_within(lead, 1 << 58)
+
+  usual = @opening(top, :no, lead)
+  announced = @habits.announcement_chance(top.inning)
+  if announced == 0.0 { return usual }  // Then the other way hasn't been worked out.
+  announced * @opening(top, :before_inning, lead) + (1.0 - announced) * usual
 }
 
 pub fn to_chance(share: F64) -> Chance {
@@ -83,11 +107,11 @@ pub fn to_chance(share: F64) -> Chance {
 
 // Returns the home team's chance before the next play.
 pub fn Odds.at(self, now: Situation) -> Chance {
-  to_chance(@during(now.half, now.diamond, now.half_runs, now.score.lead()))
+  to_chance(@during(now.half, now.announced, now.diamond, now.half_runs, now.score.lead()))
 }
 
 // Returns the home team's chance when a half-inning ends, before it's known whether there's time
-// for another.
-pub fn Odds.at_end_of(self, half: HalfInning, score: Score) -> Chance {
-  to_chance(@after(half, score.lead()))
+// for another, or whether that one will be announced.
+pub fn Odds.at_end_of(self, half: HalfInning, announced: Announced, score: Score) -> Chance {
+  to_chance(@after(half, announced, score.lead()))
 }

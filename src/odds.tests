@@ -31,27 +31,34 @@ fn slow_chance(
   for move, chance in learned.next_moves(now.diamond) {
     // A move has no kind, but that only decides how much a game is won by.
     (score, next) = rules.after(now, :single, move)
-    as_it_stands = F64(1 + (score.home - score.away).sign()) / 2.0
-    total += chance * match next {
-      :over(_) => as_it_stands
-      :same_half(later) | :next_half(later) => {
-        // Only the difference in runs matters, and leaving out the rest saves work.
-        common = min(score.away, score.home)
-        reduced = Score { away: score.away - common, home: score.home - common }
-        played_on = slow_chance(Situation { ..later, score: reduced }, rules, learned, edit known)
-        called = if later.half.inning > now.half.inning {
-          learned.call_chance(now.half.inning)
-        } else {
-          0.0
-        }
-
-        called * as_it_stands + (1.0 - called) * played_on
-      }
-    }
+    total += chance * slow_chance_after(score, next, rules, learned, edit known)
   }
 
   known[now] = total
   total
+}
+
+// Between innings, the umpire may call the game, or else may announce that the next is the last.
+fn slow_chance_after(
+  score: Score,
+  next: league.Next,
+  rules: Rules,
+  learned: Habits,
+  edit known: Map<Situation, F64>,
+) -> F64 {
+  as_it_stands = F64(1 + (score.home - score.away).sign()) / 2.0
+  :same_half(later) | :next_half(later) = next else return as_it_stands
+
+  // Only the difference in runs matters, and leaving out the rest saves work.
+  common = min(score.away, score.home)
+  now = Situation { ..later, score: Score { away: score.away - common, home: score.home - common } }
+  usual = slow_chance(now, rules, learned, edit known)
+  if next is :same_half(_) or now.half.batting == :home { return usual }
+
+  last = slow_chance(Situation { ..now, announced: :before_inning }, rules, learned, edit known)
+  called = learned.call_chance(now.half.inning - 1)
+  announced = learned.announcement_chance(now.half.inning)
+  called * as_it_stands + (1.0 - called) * (announced * last + (1.0 - announced) * usual)
 }
 
 test "the chances match a model that follows every play forward" {
@@ -66,9 +73,16 @@ test "the chances match a model that follows every play forward" {
       mercy: [league.Mercy { lead: 3, after_inning: 2 }],
       extra_innings: 0,
     },
+    Rules { innings: 4, run_cap: 2, uncapped_if_announced: true },
+    Rules { innings: 1, run_cap: 1, uncapped_if_announced: true, extra_innings_bases: "2" },
   )
 
-  season = sandlot.played(7, 12, rules, sandlot.Style { time_limit: 0.3 })
+  style = each(
+    sandlot.Style { time_limit: 0.3 },
+    sandlot.Style { time_limit: 0.3, announces_early: 0.3, announces_late: 0.02 },
+  )
+
+  season = sandlot.played(7, 12, rules, style)
   learned = habits.learn(season)
   odds = Odds(rules, learned)
   var known = Map<Situation, F64>()
@@ -77,24 +91,17 @@ test "the chances match a model that follows every play forward" {
       F64(odds.at(play.before)) - slow_chance(play.before, rules, learned, edit known) * 1e6
     ).abs() < 1.0
 
-    if play.next is :next_half(later) {
-      called = if later.half.batting == :away {
-        learned.call_chance(play.before.half.inning)
-      } else {
-        0.0
-      }
-
-      as_it_stands = F64(1 + (play.score.home - play.score.away).sign()) / 2.0
-      at_end =
-        called * as_it_stands + (1.0 - called) * slow_chance(later, rules, learned, edit known)
-      expect (F64(odds.at_end_of(play.before.half, play.score)) - at_end * 1e6).abs() < 1.0
+    if play.next is :next_half(_) {
+      at_end = odds.at_end_of(play.before.half, play.before.announced, play.score)
+      slow = slow_chance_after(play.score, play.next, rules, learned, edit known)
+      expect (F64(at_end) - slow * 1e6).abs() < 1.0
     }
   }
 }
 
 test "a game starts even, and a bigger lead never hurts" (seed: u64, small: sandlot.SmallRules) {
   rules = small.rules()
-  odds = odds_for(sandlot.played(seed, 2, rules), rules)
+  odds = odds_for(sandlot.played(seed, 2, rules, each(sandlot.Style {}, sandlot.hurried)), rules)
   expect odds.at(rules.first_pitch()) == certain / 2
   for inning in 1..=rules.innings {
     expect List.filled_by(25, home => odds.at(opening_at(inning, :away, 12, home))).is_sorted()
@@ -130,6 +137,16 @@ test "a deficit beyond the cap is hopeless, unless the last inning is open" {
   expect capped.at(opening_at(1, :home, 100_000, 0)) == 0
 }
 
+test "the hope of an open inning keeps a team alive that the cap would have beaten" {
+  capped = Rules { innings: 4, run_cap: 2 }
+  open = Rules { ..capped, uncapped_if_announced: true }
+  style = sandlot.Style { announces_early: 0.3 }
+  nine_down = opening_at(2, :home, 9, 0)
+  expect odds_for(sandlot.played(1, 20, open, style), open).at(nine_down) > 0
+  expect odds_for(sandlot.played(1, 20, capped, style), capped).at(nine_down) == 0
+  expect odds_for(sandlot.played(1, 20, open), open).at(nine_down) == 0
+}
+
 // Every situation borrows a little of the fluke, so its effect adds up over a rally.
 test "a grand slam or a triple play moves no chance of winning by more than a few points" {
   (other_games, most) = each((0, 60_000), (12, 25_000))
@@ -161,12 +178,17 @@ test "a league with more walks has more comebacks" {
 
 test "teams win other games about as often as the chances say" {
   set_time_limit(120s)
-  style = sandlot.Style { time_limit: each(0.0, 0.5) }
-  odds = odds_for(sandlot.played(1, 100, style: style))
+  (rules, style) = each(
+    (youth_rules, sandlot.Style {}),
+    (youth_rules, sandlot.Style { time_limit: 0.5 }),
+    (Rules { ..youth_rules, uncapped_if_announced: true }, sandlot.hurried),
+  )
+
+  odds = odds_for(sandlot.played(1, 100, rules, style), rules)
 
   // For each fifth of the scale, this has the total error and the number of plays.
   var fifths = List.filled(5, (0, 0))
-  for game in sandlot.played(2, 2000, style: style) {
+  for game in sandlot.played(2, 2000, rules, style) {
     earned = (1 + game.score.lead().sign()) * certain / 2
     for play in game.plays {
       chance = odds.at(play.before)

@@ -60,7 +60,7 @@ fn home_line(game: Game, odds: Odds) -> List<Step> {
 
     after = match play.next {
       :same_half(now) => odds.at(now)
-      :next_half(_) => odds.at_end_of(half, play.score)
+      :next_half(_) => odds.at_end_of(half, play.before.announced, play.score)
       :over(_) => final_chance(play.score)
     }
 

@@ -30,8 +30,9 @@ spec fn is_true_to(step: Step, game: Game, odds: Odds, side: Side) -> Bool {
       and step.before == share(side, odds.at(play.before))
       and match play.next {
         :same_half(now) => odds.at(now) returns _ and step.after == share(side, odds.at(now))
-        :next_half(_) => odds.at_end_of(step.half, play.score) returns _
-          and step.after == share(side, odds.at_end_of(step.half, play.score))
+        :next_half(_) => odds.at_end_of(step.half, play.before.announced, play.score) returns _
+          and step.after
+            == share(side, odds.at_end_of(step.half, play.before.announced, play.score))
         :over(_) => step.after == worth(side, play.score)
       }
     :continued => step.after != step.before
