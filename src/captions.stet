@@ -173,6 +173,12 @@ fn wording(step: Step, side: Side) -> List<Text> {
     :play(play) =>
       describe(play, if play.before.half.batting == side { step.swing() } else { -step.swing() })
     :continued => ["Play goes on.", "There's time for another inning."]
+    :announced(made) if made.next is :over(_) => [
+      "The last inning is announced.",
+      "That's the game.",
+    ]
+    :announced(made) if made.lifts_cap => ["The last inning is announced.", "There's no run cap."]
+    :announced(_) => ["The last inning is announced."]
     :called => ["The game is called.", "The score stands."]
   }
 }

@@ -42,6 +42,31 @@ test "a play that ends the game says how" {
   expect aftermath(Play { ..play, next: :over(:played_out) }) == "That's the game."
 }
 
+test "an announcement says if it lifts a cap that the inning would have had, or ends the game" {
+  open = league.Rules { ..youth_rules, uncapped_if_announced: true }
+  (rules, inning, batting, home, more) = each(
+    (open, 5, Side.away, 4, " There's no run cap."),
+    (open, 6, Side.away, 4, ""),
+    (open, 5, Side.home, 3, ""),
+    (open, 5, Side.home, 4, " That's the game."),
+    (youth_rules, 5, Side.away, 4, ""),
+    (league.Rules { ..open, run_cap: none }, 5, Side.away, 4, ""),
+  )
+
+  half = HalfInning { inning, batting }
+  score = Score { away: 3, home }
+  now = Situation { half, diamond: Diamond { outs: 0, bases: 0 }, half_runs: 0, score }
+  step = Step {
+    half,
+    cause: :announced(rules.announcement(:next_half(now))),
+    score,
+    before: 1,
+    after: 2,
+  }
+
+  expect wording(step, each(Side.all)).join(" ") == "The last inning is announced.{more}"
+}
+
 test "a play that went badly for its player is told with no name" {
   expect told(play_of(:single, 2, Move { outs: 1, bases: 1, runs: 0 }), -1)
     == "A single. A runner is out. Runner on first, two out."
@@ -90,7 +115,7 @@ test "the largest swings come first, and a play that changes nothing gets no cap
 }
 
 test "both teams' charts get the same captions, on the largest swings" (seed: u64) {
-  season = sandlot.played(seed, 1, style: sandlot.Style { time_limit: 0.3 })
+  season = sandlot.played(seed, 1, style: each(sandlot.Style { time_limit: 0.3 }, sandlot.hurried))
   league_odds = Odds(youth_rules, habits.learn(season))
   steps = story.line(season[0], league_odds, :home)
   captions = choose(steps, :home)

@@ -107,7 +107,7 @@ spec fn is_lawful(rules: Rules, play: Play) -> Bool {
 }
 
 // Returns where the game stood after a play and any announcement that followed it.
-spec fn left_at(play: Play) -> Next {
+pub spec fn left_at(play: Play) -> Next {
   if play.announcement is some(made) { made.next } else { play.next }
 }
 

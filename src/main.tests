@@ -462,3 +462,98 @@ test "an announcement in the inning that just ended, or a second one, is refused
       == refused(1, "plays.csv:13: this game's last inning has already been announced")
   })
 }
+
+test "plays shows an announcement, and allows for one before it's made" with scenarios {
+  with_tool(() => {
+    write_league(`{"innings": 4, "run_cap": 2, "uncapped_if_announced": true}`, [
+      [
+        homer + homer,
+        strikeouts,
+        strikeouts,
+        strikeouts,
+        announced + strikeouts,
+        walks + ["triple,0,3,3"],
+      ],
+      [homer + strikeouts, strikeouts, announced + strikeouts, strikeouts],
+      [strikeouts, homer + strikeouts, announced + strikeouts],
+      [strikeouts, homer + strikeouts, strikeouts, strikeouts + called],
+      [
+        homer + strikeouts,
+        strikeouts,
+        strikeouts,
+        strikeouts,
+        announced + strikeouts[..1] + called,
+      ],
+    ])
+    expect run_command("plays -r league.json plays.csv --game 1").stdout == """
+      Inning    Play            Outs  Bases  Otters  Herons  Herons win
+      top 1     home run           0              1       0         33%
+      top 1     home run           0              2       0         22%
+      bottom 1  strikeout          1              2       0         18%
+      bottom 1  strikeout          2              2       0         15%
+      bottom 1  strikeout          3              2       0         13%
+      top 2     (play goes on)                    2       0         14%
+      top 2     strikeout          1              2       0         16%
+      top 2     strikeout          2              2       0         18%
+      top 2     strikeout          3              2       0         19%
+      bottom 2  strikeout          1              2       0         14%
+      bottom 2  strikeout          2              2       0         11%
+      bottom 2  strikeout          3              2       0         10%
+      top 3     (last inning)                     2       0         11%
+      top 3     strikeout          1              2       0         12%
+      top 3     strikeout          2              2       0         13%
+      top 3     strikeout          3              2       0         14%
+      bottom 3  walk               0      1       2       0         42%
+      bottom 3  walk               0     12       2       0         58%
+      bottom 3  walk               0    123       2       0         74%
+      bottom 3  triple             0      3       2       3        100%
+
+      Herons 3, Otters 2 (walk-off in the 3rd)
+
+      """
+  })
+}
+
+// In the first, the announcement ends the game. In the second, it comes in the middle of a half.
+const announced_during: List<List<List<Text>>> = [
+  [strikeouts, homer + strikeouts, strikeouts, announced],
+  [homer + strikeouts, strikeouts, strikeouts[..1] + announced + strikeouts[1..], strikeouts],
+]
+
+test "an announcement that ends the game takes the line to the result" with scenarios {
+  with_tool(() => {
+    write_league(`{"innings": 4}`, announced_during)
+    expect run_command("plays -r league.json plays.csv --game 1").stdout == """
+      Inning    Play           Outs  Bases  Otters  Herons  Herons win
+      top 1     strikeout         1              0       0         55%
+      top 1     strikeout         2              0       0         58%
+      top 1     strikeout         3              0       0         60%
+      bottom 1  home run          0              0       1         74%
+      bottom 1  strikeout         1              0       1         71%
+      bottom 1  strikeout         2              0       1         69%
+      bottom 1  strikeout         3              0       1         68%
+      top 2     strikeout         1              0       1         75%
+      top 2     strikeout         2              0       1         80%
+      top 2     strikeout         3              0       1         82%
+      bottom 2  (last inning)                    0       1        100%
+
+      Herons 1, Otters 0 (time limit in the 2nd)
+
+      """
+  })
+}
+
+test "an announcement is a step even if the line doesn't move, and a call can come right after it"
+    with scenarios {
+  with_tool(() => {
+    write_league(`{"innings": 4}`, [[strikeouts, strikeouts, announced + called]])
+    expect run_command("plays -r league.json plays.csv --game 1").stdout.ends_with("""
+      bottom 1  strikeout         3              0       0         50%
+      top 2     (last inning)                    0       0         50%
+      top 2     (game called)                    0       0         50%
+
+      Otters 0, Herons 0 (called in the 1st)
+
+      """)
+  })
+}

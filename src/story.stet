@@ -2,11 +2,11 @@
 part story_terms
 
 import ./games { Game, Play }
-import ./league { HalfInning, Score, Side }
+import ./league { Announcement, HalfInning, Score, Side }
 import ./odds { Chance, Odds, certain }
 
 // In a league that often runs out of time, it's news when a game is `continued` for another inning.
-pub type Cause = play(Play) | continued | called
+pub type Cause = play(Play) | continued | announced(Announcement) | called
 
 // `score` is as it stood after the step.
 pub data Step { half: HalfInning, cause: Cause, score: Score, before: Chance, after: Chance }
@@ -17,6 +17,7 @@ pub fn Step.ends_game(self) -> Bool {
   match @cause {
     :play(play) => play.next is :over(_)
     :continued => false
+    :announced(made) => made.next is :over(_)
     :called => true
   }
 }
@@ -33,6 +34,7 @@ fn home_line(game: Game, odds: Odds) -> List<Step> {
   claim plays_in(result) == game.plays
   claim every step in result { is_true_to(step, game, odds, :home) }
   claim resumes_play(result)
+  claim announces_once(result)
   claim result[0].cause is :play(_)
 
   var steps = List<Step>(), before = odds.at(game.plays[0].before)
@@ -41,13 +43,14 @@ fn home_line(game: Game, odds: Odds) -> List<Step> {
     invariant plays_in(steps) == game.plays[..index]
     invariant every step in steps { is_true_to(step, game, odds, :home) }
     invariant resumes_play(steps)
+    invariant announces_once(steps)
     invariant if index == 0 {
       steps.is_empty() and before == odds.at(game.plays[0].before)
     } else {
       steps[0].cause is :play(_)
     }
 
-    invariant if index > 0 and game.plays[index - 1].next is :over(_) {
+    invariant if index > 0 and games.left_at(game.plays[index - 1]) is :over(_) {
       before == final_chance(game.plays[index - 1].score)
     }
 
@@ -66,11 +69,28 @@ fn home_line(game: Game, odds: Odds) -> List<Step> {
 
     steps.push(Step { half, cause: :play(play), score: play.score, before, after })
     before = after
+
+    if play.announcement is some(made) {
+      announced = match made.next {
+        :same_half(now) | :next_half(now) => odds.at(now)
+        :over(_) => final_chance(play.score)
+      }
+
+      steps.push(Step {
+        half: made.half,
+        cause: :announced(made),
+        score: play.score,
+        before,
+        after: announced,
+      })
+
+      before = announced
+    }
   }
 
   if game.ending == :called {
     steps.push(Step {
-      half: game.last_half(),
+      half: steps[steps.size - 1].half,
       cause: :called,
       score: game.score,
       before,
@@ -104,6 +124,9 @@ pub fn line(game: Game, odds: Odds, side: Side) -> List<Step> {
   claim plays_in(result) == game.plays
   claim every step in result { is_true_to(step, game, odds, side) }
   claim result[0].cause is :play(_) and resumes_play(result)
+
+  // An announcement has one step, right after the play that it followed.
+  claim announces_once(result)
 
   // All that can stop it is a chance that's out of range, or the stack, of which it needs little.
   claim never panics except [odds.to_chance, "deep recursion"]

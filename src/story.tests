@@ -1,4 +1,5 @@
 import ./habits
+import ./records
 import ./sandlot
 
 test "both teams' lines run unbroken from even to the result" (
@@ -6,7 +7,7 @@ test "both teams' lines run unbroken from even to the result" (
   small: sandlot.SmallRules,
 ) {
   rules = small.rules()
-  style = sandlot.Style { time_limit: 0.3 }
+  style = each(sandlot.Style { time_limit: 0.3 }, sandlot.hurried)
   season = sandlot.played(seed, 3, rules, style)
   league_odds = Odds(rules, habits.learn(season))
   for number, (away_runs, home_runs) in sandlot.season(seed, 3, rules, style).finals {
@@ -18,6 +19,7 @@ test "both teams' lines run unbroken from even to the result" (
       expect step.after + away[index].after == 1_000_000
       expect step.ends_game() == (index == home.size - 1)
       if step.cause is :continued { expect step.half.inning > home[index - 1].half.inning }
+      if index > 0 { expect step.half.inning >= home[index - 1].half.inning }
       reached = step.after
     }
 
@@ -42,4 +44,50 @@ test "having time for another inning helps the team that's behind" {
     season.flat_map(game => line(game, league_odds, :home)).filter(step => step.cause is :continued)
   expect steps.size > 0
   for step in steps { expect step.swing().sign() == -step.score.lead().sign() }
+}
+
+test "an announcement is one step, with no `continued` step before it or anywhere after" (
+  seed: u64,
+  small: sandlot.SmallRules,
+) {
+  rules = small.rules()
+  rows = sandlot.season(seed, 4, rules, sandlot.hurried).csv.lines()
+  season = sandlot.played(seed, 4, rules, sandlot.hurried)
+  league_odds = Odds(rules, habits.learn(season))
+  for game in season {
+    steps = line(game, league_odds, :home)
+    written = rows.filter(row => row.starts_with("{game.id},"))
+    expect steps
+        .filter(step => step.cause is not :continued)
+        .map(step => step.cause is :announced(_))
+      == written.map(row => row.contains("last_inning"))
+
+    index = steps.find_where(step => step.cause is :announced(_)) else continue
+    expect steps[index - 1].cause is :play(_)
+    expect not steps[index..].any(step => step.cause is :continued)
+    if steps.get(index + 1) is some(following) { expect following.half == steps[index].half }
+  }
+}
+
+test "up to its announcement, a game has the line that it would have had with none" (
+  seed: u64,
+  small: sandlot.SmallRules,
+) {
+  rules = small.rules()
+  rows = sandlot.season(seed, 4, rules, sandlot.hurried).csv.lines()
+  season = sandlot.played(seed, 4, rules, sandlot.hurried)
+  league_odds = Odds(rules, habits.learn(season))
+  for game in season {
+    written = rows.filter(row => row.starts_with("{game.id},"))
+    index = written.find_where(row => row.contains("last_inning")) else continue
+    text = "{rows[0]}\n{written[..=index].join("\n").replace("last_inning", "called")}\n"
+    stopped = records.read([records.File { name: "a.csv", text }], rules)[0]
+
+    [with_row, without] = [game, stopped].map(version => {
+      line(version, league_odds, :home)
+        .map(step => (step.half, step.score, step.before, step.after))
+    }) else panic("there are two")
+
+    expect with_row.starts_with(without[..without.size - 1])
+  }
 }

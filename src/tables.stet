@@ -24,6 +24,7 @@ fn cause_cells(step: Step) -> List<Text> {
       [play.kind.name.replace("_", " "), "{outs}", plays.bases_text(play.move.bases)]
     }
     :continued => ["(play goes on)", "", ""]
+    :announced(_) => ["(last inning)", "", ""]
     :called => ["(game called)", "", ""]
   }
 }
