@@ -67,7 +67,7 @@ fn path(frame: Frame, steps: [Step], shown: fn(Chance) -> Chance) -> Text {
   "{commands}H{px(frame.right())}"
 }
 
-// Draws the innings' bands, and under each half the runs that counted in it.
+// Draws the innings' bands, and under each half that had a play, the runs that counted in it.
 fn innings(frame: Frame, steps: [Step]) -> Html {
   var drawing: Html = "", first = 0
   for inning_steps in steps.chunks_by(step => step.half.inning) {
@@ -88,7 +88,10 @@ fn innings(frame: Frame, steps: [Step]) -> Html {
       runs = half_steps.sum(step => if step.cause is :play(play) { play.runs } else { 0 })
       x = frame.x(F64(first) + F64(half_steps.size) / 2.0)
       font = Font { color: if runs > 0 { ink } else { muted }, is_bold: runs > 0, anchor: :middle }
-      drawing.add(label(x, score_row(frame, half_steps[0].half.batting), "{runs}", font))
+      if half_steps.any(step => step.cause is :play(_)) {
+        drawing.add(label(x, score_row(frame, half_steps[0].half.batting), "{runs}", font))
+      }
+
       first += half_steps.size
     }
   }
@@ -141,6 +144,19 @@ fn grid(frame: Frame) -> Html {
   }
 
   drawing
+}
+
+// Marks where the last inning was announced, if it was. The label is between the plot and the
+// innings' headings, where no leader runs, and stays clear of the labels at the plot's two ends.
+fn last_inning_mark(frame: Frame, steps: [Step]) -> Html {
+  index = steps.find_where(step => step.cause is :announced(_)) else return ""
+  x = frame.jump_x(index)
+  text = "Last inning"
+  font = Font { size: 12.0, anchor: :middle }
+  room = lettering.width(text, font.size) / 2.0
+  caption =
+    label(x.clamp(frame.left + room, frame.right() - room), frame.bottom() + 15.0, text, font)
+  "<line x1='{px(x)}' y1='{px(frame.top)}' x2='{px(x)}' y2='{px(frame.bottom() + 3.0)}' stroke='{ink}' stroke-width='1.5' stroke-dasharray='5 4'/>\n{caption}"
 }
 
 fn line(frame: Frame, steps: [Step]) -> Html {
@@ -206,6 +222,7 @@ pub fn draw(game: Game, side: Side, steps: [Step], season: [Game]) -> Text {
     innings(frame, steps),
     totals(frame, game, side),
     grid(frame),
+    last_inning_mark(frame, steps),
     line(frame, steps),
     draw_cards(frame, cards, steps, side, width),
     banner(height - 16.0, source, Font { size: 12.0, color: muted }, width),

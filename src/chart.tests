@@ -48,7 +48,7 @@ fn jump_xs(svg: Str) -> List<F64> {
 }
 
 test "the drawn line has every step, and ends at the final score's result" (seed: u64, side: Side) {
-  style = sandlot.Style { time_limit: 0.3 }
+  style = each(sandlot.Style { time_limit: 0.3 }, sandlot.hurried)
   (svg, steps) = chart_of(sandlot.played(seed, 1, style: style), side)
   (away, home) = sandlot.season(seed, 1, style: style).finals[0]
   margin_of_win = if side == :home { home - away } else { away - home }
@@ -104,7 +104,7 @@ test "either team's chart has the line score that a separate umpire kept" (
   side: Side,
 ) {
   rules = small.rules()
-  style = sandlot.Style { time_limit: 0.3 }
+  style = each(sandlot.Style { time_limit: 0.3 }, sandlot.hurried)
   (svg, steps) = chart_of(sandlot.played(seed, 1, rules, style), side, rules)
   kept = sandlot.season(seed, 1, rules, style).line_scores[0]
   jumps = jump_xs(svg)
@@ -148,8 +148,11 @@ test "each card has the charted team's chances and score, and its swing's rank" 
   side: Side,
 ) {
   rules = small.rules()
-  (svg, steps) =
-    chart_of(sandlot.played(seed, 1, rules, sandlot.Style { time_limit: 0.3 }), side, rules)
+  (svg, steps) = chart_of(
+    sandlot.played(seed, 1, rules, each(sandlot.Style { time_limit: 0.3 }, sandlot.hurried)),
+    side,
+    rules,
+  )
   jumps = jump_xs(svg)
   sizes = steps.map(step => (step.after - step.before).abs())
 
@@ -276,6 +279,66 @@ fn measured_width(item: Label) -> F64 {
   }
 
   ems * item.size
+}
+
+// Returns a label's left, right, top and bottom, with room for any letter's height.
+fn extent(item: Label) -> (F64, F64, F64, F64) {
+  width = measured_width(item)
+  left = item.x
+    - width * match item.anchor {
+      "start" => 0.0
+      "middle" => 0.5
+      else => 1.0
+    }
+
+  (left, left + width, item.y - item.size, item.y + item.size / 4.0)
+}
+
+fn expect_mark(svg: Str, index: Int) {
+  [dashed] = svg.lines().filter(row => row.contains("dasharray")) else panic("there's one mark")
+  x = jump_xs(svg)[index]
+  expect number(between(dashed, "x1='", "'")) == x and number(between(dashed, "x2='", "'")) == x
+  expect number(between(dashed, "y1='", "'")) <= text_y(svg, "100%") - 4.9
+  expect number(between(dashed, "y2='", "'")) >= text_y(svg, "0%") - 5.1
+
+  [mark] = labels(svg).filter(item => item.text == "Last inning") else panic("there's one label")
+  (left, right, top, bottom) = extent(mark)
+  expect 0.0 < left < x < right < page_width(svg)
+  for other in labels(svg).filter(item => item != mark) {
+    (other_left, other_right, other_top, other_bottom) = extent(other)
+    expect right <= other_left or other_right <= left or bottom <= other_top or other_bottom <= top
+  }
+}
+
+test "just the announced games have a mark, at the announcement and clear of other text" (
+  seed: u64,
+  small: sandlot.SmallRules,
+  side: Side,
+) {
+  rules = small.rules()
+  style = sandlot.Style { time_limit: 0.3, announces_early: 0.3, announces_late: 0.03 }
+  (svg, steps) = chart_of(sandlot.played(seed, 1, rules, style), side, rules)
+  match steps.find_where(step => step.cause is :announced(_)) {
+    some(index) => expect_mark(svg, index)
+    none => expect not svg.contains("dasharray") and not svg.contains("Last inning")
+  }
+}
+
+test "a mark at either end or in the middle is clear of the axis, the result and the heading" {
+  rules = league.Rules { innings: 6 }
+  homers = "g,A,B,1,bottom,home_run,0,,1\n".repeat(200)
+  outs = [1, 2, 3].map(count => "g,A,B,1,top,strikeout,{count},,0\n").join("")
+  last = "g,A,B,,,last_inning,,,\n"
+  top_homer = "g,A,B,1,top,home_run,0,,1\n"
+  (rows, index) = each(
+    (outs + homers + last, 203),
+    (outs + last + outs.replace("top", "bottom"), 3),
+    (top_homer + last + top_homer.repeat(200) + "g,A,B,,,called,,,\n", 1),
+  )
+
+  text = "game,away,home,inning,half,play,outs,bases,runs\n{rows}"
+  season = records.read([records.File { name: "a.csv", text }], rules)
+  expect_mark(chart_of(season, each(Side.all), rules).0, index)
 }
 
 type Repeats = Int where 1 <= it <= 40

@@ -557,3 +557,22 @@ test "an announcement is a step even if the line doesn't move, and a call can co
       """)
   })
 }
+
+test "the chart marks an announcement, and gives no figure for a half with no play" with scenarios {
+  with_tool(() => {
+    write_league(`{"innings": 4}`, announced_during)
+    expect run_command("chart -r league.json plays.csv --game 1 --out game.svg") == CommandResult {}
+    svg = read_file("game.svg") else panic("it wasn't saved")
+    words = words_on(svg)
+    expect svg.contains("stroke-dasharray") and words.contains("|Last inning|")
+    expect words.contains("Game 1, time limit in the 2nd|1st|0|1|2nd|0|Final|Otters|0|Herons|1|")
+    expect words.contains(
+      "|82% → 100%|biggest|Bottom of the 2nd, up 1–0|The last inning is|announced.|That&#39;s the game.|"
+    )
+
+    write_league(`{"innings": 4}`, [[strikeouts, strikeouts, announced + called]])
+    uncaptioned = words_on(run_command("chart -r league.json plays.csv --game 1").stdout)
+    expect uncaptioned.contains("|1st|0|0|2nd|Final|") and uncaptioned.contains("|Last inning|")
+    expect not uncaptioned.contains("announced")
+  })
+}
