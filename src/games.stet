@@ -121,6 +121,46 @@ spec fn is_in_sequence(played: [Play]) -> Bool {
     and every index in 1..played.size { leads_to(left_at(played[index - 1]), played[index].before) }
 }
 
+// Says whether no play is in a later inning than one that was announced as the last.
+spec fn stops_as_announced(played: [Play]) -> Bool {
+  every play in played {
+    if play.announcement is some(made) {
+      every other in played { other.before.half.inning <= made.half.inning }
+    }
+  }
+}
+
+// Says whether the plays before an announcement were all made as if none would come.
+spec fn is_unforeseen(played: [Play]) -> Bool {
+  every index, play in played {
+    if play.announcement is not none {
+      every earlier in 0..=index { played[earlier].before.announced == :no }
+    }
+  }
+}
+
+// Says whether all the plays of an inning, by either team, were made under the same cap.
+spec fn has_fair_caps(rules: Rules, played: [Play]) -> Bool {
+  every a in played {
+    every b in played {
+      if a.before.half.inning == b.before.half.inning {
+        league.limit(rules, a.before) == league.limit(rules, b.before)
+      }
+    }
+  }
+}
+
+// Says whether `now` knows of just what has been announced, and has the cap of its inning so far.
+spec fn keeps_announcement(rules: Rules, played: [Play], now: Situation) -> Bool {
+  every play in played {
+    (if now.announced == :no { play.before.announced == :no and play.announcement is none })
+      and (if play.announcement is some(made) { made.half.inning == now.half.inning })
+      and if play.before.half.inning == now.half.inning {
+        league.limit(rules, play.before) == league.limit(rules, now)
+      }
+  }
+}
+
 // A game that's still being read.
 pub type Scorebook { pub readonly rules: Rules, plays: List<Play>, score: Score, next: Next }
   // No half-inning counts more runs than its cap.
@@ -133,6 +173,10 @@ pub type Scorebook { pub readonly rules: Rules, plays: List<Play>, score: Score,
       and now.half_runs == runs_in(@plays, now.half)
       and every play in @plays { position(play.before.half) <= position(now.half) }
   }
+  claim if @next is :next_half(now) {
+    every play in @plays { position(play.before.half) < position(now.half) }
+  }
+  claim if @next is :same_half(now) | :next_half(now) { keeps_announcement(@rules, @plays, now) }
   claim if @plays.last() is some(last) {
     last.score == @score
       and (left_at(last) == @next or (@next == :over(:called) and left_at(last) is not :over(_)))
@@ -141,6 +185,7 @@ pub type Scorebook { pub readonly rules: Rules, plays: List<Play>, score: Score,
   }
   claim every play in @plays { is_lawful(@rules, play) }
   claim is_in_sequence(@plays)
+  claim stops_as_announced(@plays) and is_unforeseen(@plays) and has_fair_caps(@rules, @plays)
 
 // A game that has ended. Only these are charted or learned from.
 pub type Game {
@@ -154,6 +199,7 @@ pub type Game {
   claim @plays.size > 0
   claim every play in @plays { is_lawful(@rules, play) }
   claim is_in_sequence(@plays)
+  claim stops_as_announced(@plays) and is_unforeseen(@plays) and has_fair_caps(@rules, @plays)
   // The final score is the runs that counted, and a game that wasn't called ends on its last play
   // or the announcement after it.
   claim @score.away == runs_for(@plays, :away) and @score.home == runs_for(@plays, :home)
@@ -202,6 +248,7 @@ pub fn Scorebook.add(edit self, entry: Entry) {
       and play.before.diamond.outs + play.move.outs == entry.outs
       and play.move.bases == entry.bases
       and play.move.runs == entry.runs
+      and play.announcement is none
   } else {
     identical(self, old self)
   }
@@ -221,6 +268,25 @@ pub fn Scorebook.add(edit self, entry: Entry) {
 
 // Makes the inning of the next play the game's last, as an umpire does when time runs short.
 pub fn Scorebook.announce(edit self, call: Call = Call {}) {
+  // It's accepted just when the game is under way with no announcement, and it fits the next play.
+  claim succeeds
+    == (old @next is :same_half(now) | :next_half(now)
+      and not (old @plays).is_empty()
+      and now.announced == :no
+      and call.fits(now.half, now.diamond.outs, now.diamond.bases))
+
+  // It takes back no run and changes no play, and one that's refused leaves no trace.
+  spec last = (old @plays).size - 1
+  claim if succeeds {
+    @score == old @score
+      and @plays.size == last + 1
+      and @plays[..last] == (old @plays)[..last]
+      and @plays[last].announcement is not none
+      and Play { ..@plays[last], announcement: none } == (old @plays)[last]
+  } else {
+    identical(self, old self)
+  }
+
   now = @situation()
   if @plays.is_empty() { fail Refusal.announced_too_soon }
   if now.announced != :no { fail Refusal.announced_twice }

@@ -173,7 +173,7 @@ pub data Announcement { half: HalfInning, lifts_cap: Bool, next: Next }
 
 // Returns what it does to announce the last inning, when the game would have gone on to `next`.
 pub fn Rules.announcement(self, next: Next) -> Announcement {
-  proved require next is not :over(_)
+  proved require next is :same_half(due) | :next_half(due) and due.announced == :no
   claim is_announced_by_the_book(self, next, result)
 
   :same_half(now) | :next_half(now) = next else panic("the game isn't over")

@@ -148,7 +148,8 @@ pub spec fn is_announced_by_the_book(rules: Rules, next: Next, made: Announcemen
   has_won = now.half.batting == :home and now.score.home > now.score.away
   later = Situation { ..now, announced: if has_started { :during_inning } else { :before_inning } }
 
-  made.half == now.half
+  now.announced == :no
+    and made.half == now.half
     and made.lifts_cap == (limit(rules, now) is not none and limit(rules, later) is none)
     and match made.next {
       :over(how) => has_won and how == :time_limit
