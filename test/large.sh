@@ -26,3 +26,22 @@ awk 'function side(inning, half) {
 "$PROGRAM" chart --rules long.json long.csv --game g --out long.svg
 grep -q '>A 1000, B 0<' long.svg
 grep -q '>Loss<' long.svg
+
+# A game that's announced before each inning from the 2nd to the 100th, so that all are worked out
+# both ways. Each has a home run in its last inning.
+echo '{"innings": 99, "run_cap": 1, "uncapped_if_announced": true}' > hurried.json
+awk 'function side(inning, half) {
+    for (outs = 1; outs <= 3; outs++) print last ",A,B," inning "," half ",strikeout," outs ",,0"
+  }
+  BEGIN {
+    print "game,away,home,inning,half,play,outs,bases,runs"
+    for (last = 2; last <= 100; last++) {
+      for (inning = 1; inning < last; inning++) { side(inning, "top"); side(inning, "bottom") }
+      print last ",A,B,,,last_inning,,,"
+      print last ",A,B," last ",top,home_run,0,,1"
+      side(last, "top"); side(last, "bottom")
+    }
+  }' > hurried.csv
+"$PROGRAM" chart --rules hurried.json hurried.csv --game 100 --out hurried.svg
+grep -q 'time limit in the 100th<' hurried.svg
+grep -q '>Last inning<' hurried.svg
