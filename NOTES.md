@@ -1,11 +1,12 @@
 # Notes
 
 ## Open questions
-- A game can be called right after an inning is announced, before its first play. Its ending names the
-  last inning with a play, as for any called game ("called in the 4th"). But its `(game called)` step is
-  in the announced half ("top 5"), so that the line never goes back an inning. Should the ending say 5th?
-- A game that's out of reach under the cap isn't counted when announcements are learned. Its chances
-  still allow for one, like any other game's, since an open inning could save it. Is that what's wanted?
+- The ticket on the winning play names the row's batter or runner for any play, which clashes with rule 6:
+  "error by Bo" or "wild pitch by Ray" reads as that child's mistake, and "strikeout by Bo" is one. Rule 6
+  is kept. The line names a player only for the plays that a caption credits to a batter or a runner:
+  a hit, a walk, a sacrifice, or a steal with nobody out on it. Any other reads as if the row had no name:
+  "Winning play: error in the bottom of the 6th". Should it name someone on the milder ones, such as an
+  `advance`, an intentional walk, a hit batter, or a groundout or fielder's choice that brings in the run?
 
 ## Rules that must always hold
 1. The line ends exactly at a win, a loss or a tie, and it's the one that the final score gives.
@@ -14,7 +15,8 @@
 3. The chances come from our league's plays and rules, and the two teams' chances add up to 100%.
 4. One fluke in a situation that we've seldom seen doesn't decide what that situation is worth.
 5. The captions go to the largest swings.
-6. No child is named for a mistake. A caption names only a player who did something well.
+6. No child is named for a mistake. A caption, or the winning play's line, names only a player who did
+   something well.
 7. A record that can't be right is refused, with its line, and is never charted or learned from.
 8. Except on a home run, a home team that ends the game while it's batting wins by the least lead
    that ends it. Every other run counts, up to the cap, and this changes no result and no chance.
@@ -24,11 +26,16 @@
     cap in any inning.
 11. The line never looks ahead: before its row, an announcement affects a game's chances only through
     what's learned of the league.
+12. The winner wasn't ahead just before the winning play, and is ahead after it and after every later
+    play, by the runs that counted. Every game has one, however it ends, except a tie.
+13. The table and the chart give the same line for the winning play, for either team.
 
 ## Other rules
 - A tie is half a win, so its line ends at 50%.
 - Runs past the cap never count, even on a home run.
 - A called game keeps its score, however early it's called, and even in the middle of an inning.
+- A game that's called before an announced inning's first play has the ending of the last inning with
+  a play ("called in the 4th"). Its `(game called)` step is in the announced half ("top 5").
 - A run on a third out by a double play, a fielder's choice or a strikeout is taken on the scorer's word.
 - Every game that's still in doubt has the same chance of being called, whether it's close or lopsided.
 - A batter may be named for a hit that helped their team, even if someone was out on it.
@@ -44,7 +51,7 @@
 - A game that's announced during an inning, even between its halves, is learned as called at that row.
 - One that's announced before an inning's first play went on from the inning before. An inning's chance
   of that is the games so announced, over five more than all that went on to it. Only games still in
-  doubt count, judged without any announcement.
+  doubt count, judged without any announcement. The chances of one that's out of reach still allow for one.
 - Plays after an announcement are learned from as usual, but nothing after it counts toward calls.
 - Being called, or going on where games are often called or announced, is a step of its own, and can get
   a caption.
@@ -64,4 +71,8 @@
 - The scores on a caption are those after its play, with the charted team's first.
 - A long team name moves the plot to the right, and the page grows by as much. It gets room to spare,
   most of all for letters outside ASCII, since a picture can't know which font will draw them.
+- The winning play's line doesn't depend on the chances, so it names the batter of a winning sacrifice
+  even if that cost the team a few points.
+- On the chart, that line is under the subtitle, and moves the cards and the plot down. If a name is too
+  long for the page, the page grows wider. A tie's chart leaves no gap for it.
 - `--out` can't be one of the inputs.
