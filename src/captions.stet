@@ -122,6 +122,9 @@ fn hero(play: Play, gain: Int) -> (Str, Str)? {
   if went_well and not name.is_empty() { (name, deed) } else { none }
 }
 
+// Returns the batter or runner who may be named for a play that's known to have helped their team.
+pub fn batting_hero(play: Play) -> Str? { hero(play, gain: 1)?.0 }
+
 table runners_sentence(bases: plays.Bases) -> Str {
   0 => "Nobody on"
   1 => "Runner on first"

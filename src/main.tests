@@ -42,6 +42,7 @@ test "plays prints the chosen team's chance after every play" with scenarios {
       bottom 1  home run      0              0       1          0%
 
       Herons 1, Otters 0 (walk-off in the 1st)
+      Winning play: home run by Dee in the bottom of the 1st
 
       """
     expect run_command("plays -r league.json plays.csv --game g2").stdout.ends_with(
@@ -135,7 +136,9 @@ test "stopping a game that's out of reach doesn't put a close one at risk of bei
     write_file("league.json", `{"innings": 3, "run_cap": 1}`)
     write_file("plays.csv", text + "lopsided,Otters,Herons,,,called,,,\n")
     listing = run_command("plays -r league.json plays.csv --game close").stdout
-    expect listing.ends_with("Otters 1, Herons 0 (3 innings)\n")
+    expect listing.ends_with(
+      "Otters 1, Herons 0 (3 innings)\nWinning play: home run in the top of the 1st\n"
+    )
     expect not listing.contains("play goes on")
   })
 }
@@ -270,6 +273,7 @@ test "every command stops the score at the winning run, and shows the play as wr
       bottom 1  double        0      2       0       1        100%
 
       Herons 1, Otters 0 (walk-off in the 1st)
+      Winning play: double in the bottom of the 1st
 
       """
 
@@ -509,6 +513,7 @@ test "plays shows an announcement, and allows for one before it's made" with sce
       bottom 3  triple             0      3       2       3        100%
 
       Herons 3, Otters 2 (walk-off in the 3rd)
+      Winning play: triple in the bottom of the 3rd
 
       """
   })
@@ -538,6 +543,7 @@ test "an announcement that ends the game takes the line to the result" with scen
       bottom 2  (last inning)                    0       1        100%
 
       Herons 1, Otters 0 (time limit in the 2nd)
+      Winning play: home run in the bottom of the 1st
 
       """
   })

@@ -42,6 +42,8 @@ pub table Kind     | is_batters: Bool | needs_out: Bool {
   runner_out       | false            | true
 }
 
+pub fn Kind.label(self) -> Text { @name.replace("_", " ") }
+
 pub table Impossibility | message: Str {
   too_many_outs         | "an inning has only three outs for each team"
   no_out                | "this kind of play makes an out, but the outs didn't go up"

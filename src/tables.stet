@@ -5,6 +5,7 @@ import ./games { Game }
 import ./league { Side }
 import ./plays
 import ./story { Step }
+import ./winner
 
 pub fn of_games(season: [Game]) -> Text {
   var rows: List<List<Text>> = [["Game", "Teams", "Final score", "Ending"]]
@@ -21,7 +22,7 @@ fn cause_cells(step: Step) -> List<Text> {
   match step.cause {
     :play(play) => {
       outs = play.before.diamond.outs + play.move.outs
-      [play.kind.name.replace("_", " "), "{outs}", plays.bases_text(play.move.bases)]
+      [play.kind.label(), "{outs}", plays.bases_text(play.move.bases)]
     }
     :continued => ["(play goes on)", "", ""]
     :announced(_) => ["(last inning)", "", ""]
@@ -46,5 +47,8 @@ pub fn of_steps(game: Game, side: Side, steps: [Step]) -> Text {
   }
 
   listing = unicode.format_table(rows, [:left, :left, :right, :right, :right, :right, :right])
-  "{listing}\n{printf.replace_control_chars(game.final_score())} ({game.how_it_ended()})\n"
+  var text =
+    "{listing}\n{printf.replace_control_chars(game.final_score())} ({game.how_it_ended()})\n"
+  if winner.line(game) is some(line) { text.add("{line}\n") }
+  text
 }

@@ -1,6 +1,9 @@
-// Finds the play that won a game.
-import ./games { Game }
-import ./league { Score }
+// Finds the play that won a game, and words the line that tells of it.
+import printf
+import ./captions
+import ./games { Game, Play }
+import ./league { HalfInning, Score }
+import ./plays { Kind }
 
 // Says whether the team that has more runs at the end has more at this score too.
 spec fn has_winner_ahead(score: Score, final: Score) -> Bool {
@@ -30,4 +33,34 @@ pub fn find_play(game: Game) -> Int? {
   outcome = game.score.lead().sign()
   if outcome == 0 { return none }
   game.plays.find_last_where(play => play.before.score.lead().sign() != outcome)
+}
+
+// Returns the name on the row if that player did something well: a hit, a walk, a sacrifice, or a
+// steal with nobody out on it.
+spec fn deserving(play: Play) -> Str {
+  match play.kind {
+    :single | :double | :triple | :home_run | :walk | :sacrifice => play.players.batter
+    :steal if play.move.outs == 0 => play.players.runner
+    else => ""
+  }
+}
+
+// `name` is empty if there's nobody to name.
+fn wording(kind: Kind, name: Str, half: HalfInning) -> Text {
+  credit: Text = if name.is_empty() { "" } else { " by {printf.replace_control_chars(name)}" }
+  "Winning play: {kind.label()}{credit} in the {half.label()}"
+}
+
+// Returns a line such as "Winning play: single by Luca in the bottom of the 6th". A tie has none.
+pub fn line(game: Game) -> Text? {
+  claim (result is none) == (game.score.away == game.score.home)
+
+  // A player who did well is named, and no child is named for a mistake.
+  claim if find_play(game) is some(index) {
+    winning = game.plays[index]
+    result == wording(winning.kind, deserving(winning), winning.before.half)
+  }
+
+  play = game.plays[try find_play(game)]
+  wording(play.kind, captions.batting_hero(play) else "", play.before.half)
 }

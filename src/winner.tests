@@ -1,11 +1,12 @@
-import ./league { HalfInning, Rules }
+import ./league { Rules }
 import ./records
 import ./sandlot
 
 // Returns a game that's called after these rows, each of which starts at its `inning` cell.
 fn called_after(rows: [Str], rules: Rules = Rules { innings: 6 }) -> Game {
-  cells = rows.map(row => "g,Otters,Herons,{row}\n").join("")
-  text = "game,away,home,inning,half,play,outs,bases,runs\n{cells}g,Otters,Herons,,,called,,,\n"
+  var text = "game,away,home,inning,half,play,outs,bases,runs,batter,runner,pitcher,fielder\n"
+  for row in rows { text.add("g,Otters,Herons,{row},Bea,Ray,Pia,Fin\n") }
+  text.add("g,Otters,Herons,,,called,,,,,,,\n")
   records.read([records.File { name: "a.csv", text }], rules)[0]
 }
 
@@ -50,4 +51,50 @@ test "the winning play scored the run that passed the losers, in a separate umpi
     expect play.before.half == half
     expect play.before.score.of(half.batting) < run <= play.score.of(half.batting)
   }
+}
+
+// Returns the line for a game that's won by this play, with the bases loaded and nobody out.
+fn line_for(cells: Str) -> Text? {
+  rows = ["walk,0,1,0", "walk,0,12,0", "walk,0,123,0", cells].map(row => "1,top,{row}")
+  line(called_after(rows.map(row => row[..])))
+}
+
+test "a player who did well is named, even if someone was out on a hit" {
+  (cells, words) = each(
+    ("single,0,123,1", "single by Bea"),
+    ("single,1,12,1", "single by Bea"),
+    ("double,0,23,2", "double by Bea"),
+    ("triple,0,3,3", "triple by Bea"),
+    ("home_run,0,,4", "home run by Bea"),
+    ("walk,0,123,1", "walk by Bea"),
+    ("sacrifice,1,12,1", "sacrifice by Bea"),
+    ("steal,0,12,1", "steal by Ray"),
+  )
+
+  expect line_for(cells) == "Winning play: {words} in the top of the 1st"
+}
+
+test "any other winning play names nobody" {
+  (cells, words) = each(
+    ("intentional_walk,0,123,1", "intentional walk"),
+    ("hit_by_pitch,0,123,1", "hit by pitch"),
+    ("interference,0,123,1", "interference"),
+    ("error,0,123,1", "error"),
+    ("fielders_choice,1,13,1", "fielders choice"),
+    ("strikeout,1,23,1", "strikeout"),
+    ("groundout,1,23,1", "groundout"),
+    ("flyout,1,12,1", "flyout"),
+    ("batter_out,1,12,1", "batter out"),
+    ("steal,1,2,1", "steal"),
+    ("wild_pitch,0,23,1", "wild pitch"),
+    ("passed_ball,0,23,1", "passed ball"),
+    ("balk,0,23,1", "balk"),
+    ("advance_on_error,0,23,1", "advance on error"),
+    ("advance,0,23,1", "advance"),
+    ("caught_stealing,1,2,1", "caught stealing"),
+    ("pickoff,1,2,1", "pickoff"),
+    ("runner_out,1,2,1", "runner out"),
+  )
+
+  expect line_for(cells) == "Winning play: {words} in the top of the 1st"
 }
