@@ -237,14 +237,25 @@ const announced: List<Text> = ["last_inning,,,"]
 const called: List<Text> = ["called,,,"]
 
 // Saves the rules and the games, each of which is a list of the plays in each half-inning. An
-// umpire's row that ends in blanks has its inning and half blank too.
+// umpire's row that ends in blanks has its inning and half blank too. A play may end with its
+// batter and runner, and the file has their columns only if one does.
 fn write_league(rules: Str, season: List<List<List<Text>>>, teams: Str = "Otters,Herons") {
-  var text = "game,away,home,inning,half,play,outs,bases,runs\n"
+  has_names = season.any(halves => halves.any(rows => rows.any(row => row.count(",") > 3)))
+  columns: Str = if has_names {
+    "play,outs,bases,runs,batter,runner"
+  } else {
+    "play,outs,bases,runs"
+  }
+
+  var text = "game,away,home,inning,half,{columns}\n"
   for game, halves in season {
     for half, rows in halves {
       place = "{half / 2 + 1},{["top", "bottom"][half % 2]}"
       for row in rows {
-        text.add("{game + 1},{teams},{if row.ends_with(",,,") { "," } else { place[..] }},{row}\n")
+        cells = row + ",".repeat(columns.count(",") - row.count(","))
+        text.add(
+          "{game + 1},{teams},{if row.ends_with(",,,") { "," } else { place[..] }},{cells}\n"
+        )
       }
     }
   }
@@ -580,5 +591,214 @@ test "the chart marks an announcement, and gives no figure for a half with no pl
     uncaptioned = words_on(run_command("chart -r league.json plays.csv --game 1").stdout)
     expect uncaptioned.contains("|1st|0|0|2nd|Final|") and uncaptioned.contains("|Last inning|")
     expect not uncaptioned.contains("announced")
+  })
+}
+
+// The Otters lead, are caught, and then go ahead for good on Theo's triple.
+const seesaw: List<List<Text>> = [
+  ["home_run,0,,1,Maya,"] + strikeouts,
+  ["home_run,0,,1,Luca,"] + strikeouts,
+  ["walk,0,1,0,Zoe,", "triple,0,3,1,Theo,", "home_run,0,,2,Ava,"] + strikeouts,
+  ["walk,0,1,0,Owen,", "home_run,0,,2,Ivy,"] + strikeouts,
+]
+
+test "the winning play is the one that took the lead for good, and needn't be the last"
+    with scenarios {
+  with_tool(() => {
+    write_league(`{"innings": 2}`, [seesaw])
+    expect run_command("plays -r league.json plays.csv --game 1").stdout == """
+      Inning    Play       Outs  Bases  Otters  Herons  Herons win
+      top 1     home run      0              1       0         38%
+      top 1     strikeout     1              1       0         44%
+      top 1     strikeout     2              1       0         49%
+      top 1     strikeout     3              1       0         52%
+      bottom 1  home run      0              1       1         67%
+      bottom 1  strikeout     1              1       1         60%
+      bottom 1  strikeout     2              1       1         54%
+      bottom 1  strikeout     3              1       1         50%
+      top 2     walk          0      1       1       1         38%
+      top 2     triple        0      3       2       1         20%
+      top 2     home run      0              4       1         13%
+      top 2     strikeout     1              4       1         15%
+      top 2     strikeout     2              4       1         18%
+      top 2     strikeout     3              4       1         19%
+      bottom 2  walk          0      1       4       1         33%
+      bottom 2  home run      0              4       3         45%
+      bottom 2  strikeout     1              4       3         28%
+      bottom 2  strikeout     2              4       3         12%
+      bottom 2  strikeout     3              4       3          0%
+
+      Otters 4, Herons 3 (2 innings)
+      Winning play: triple by Theo in the top of the 2nd
+
+      """
+  })
+}
+
+test "the winning play's line is the same for the team that lost" with scenarios {
+  with_tool(() => {
+    write_league(`{"innings": 1}`, [
+      [
+        strikeouts,
+        ["walk,0,1,0,Owen,", "walk,0,12,0,Ivy,", "walk,0,123,0,Luca,", "walk,0,123,1,Mary Jo,"],
+      ],
+    ])
+    expect run_command("plays -r league.json plays.csv --game 1 --team Otters").stdout == """
+      Inning    Play       Outs  Bases  Otters  Herons  Otters win
+      top 1     strikeout     1              0       0         39%
+      top 1     strikeout     2              0       0         31%
+      top 1     strikeout     3              0       0         27%
+      bottom 1  walk          0      1       0       0         17%
+      bottom 1  walk          0     12       0       0          9%
+      bottom 1  walk          0    123       0       0          2%
+      bottom 1  walk          0    123       0       1          0%
+
+      Herons 1, Otters 0 (walk-off in the 1st)
+      Winning play: walk by Mary Jo in the bottom of the 1st
+
+      """
+  })
+}
+
+test "a called game has a winning play, and a steal is its runner's" with scenarios {
+  with_tool(() => {
+    write_league(`{"innings": 6}`, [
+      [
+        ["triple,0,3,0,Maya,", "steal,0,,1,Theo,Maya", "home_run,0,,1,Theo,"] + strikeouts,
+        ["home_run,0,,1,Luca,"] + called,
+      ],
+    ])
+    expect run_command("plays -r league.json plays.csv --game 1").stdout == """
+      Inning    Play           Outs  Bases  Otters  Herons  Herons win
+      top 1     triple            0      3       0       0         42%
+      top 1     steal             0              1       0         40%
+      top 1     home run          0              2       0         32%
+      top 1     strikeout         1              2       0         36%
+      top 1     strikeout         2              2       0         38%
+      top 1     strikeout         3              2       0         39%
+      bottom 1  home run          0              2       1         49%
+      bottom 1  (game called)                    2       1          0%
+
+      Otters 2, Herons 1 (called in the 1st)
+      Winning play: steal by Maya in the top of the 1st
+
+      """
+  })
+}
+
+test "a run past the cap takes no lead, and a game that's out of time has a winning play"
+    with scenarios {
+  with_tool(() => {
+    write_league(`{"innings": 3, "run_cap": 2}`, [
+      [
+        ["walk,0,1,0,Zoe,", "home_run,0,,2,Maya,"],
+        ["walk,0,1,0,Owen,", "walk,0,12,0,Ivy,", "home_run,0,,3,Luca,"],
+        strikeouts,
+        ["triple,0,3,0,Noah,", "double,0,2,1,Ruby,"] + announced,
+      ],
+    ])
+    expect run_command("plays -r league.json plays.csv --game 1").stdout == """
+      Inning    Play           Outs  Bases  Otters  Herons  Herons win
+      top 1     walk              0      1       0       0         44%
+      top 1     home run          0              2       0         31%
+      bottom 1  walk              0      1       2       0         37%
+      bottom 1  walk              0     12       2       0         42%
+      bottom 1  home run          0              2       2         50%
+      top 2     strikeout         1              2       2         59%
+      top 2     strikeout         2              2       2         67%
+      top 2     strikeout         3              2       2         73%
+      bottom 2  triple            0      3       2       2         85%
+      bottom 2  double            0      2       2       3         90%
+      bottom 2  (last inning)                    2       3        100%
+
+      Herons 3, Otters 2 (time limit in the 2nd)
+      Winning play: double by Ruby in the bottom of the 2nd
+
+      """
+  })
+}
+
+test "a game's first play can win it by the mercy rule, in records with no names" with scenarios {
+  with_tool(() => {
+    write_league(`{"innings": 6, "mercy": [{"lead": 3, "after_inning": 1}]}`, [
+      [
+        homer + [
+          "walk,0,1,0", "triple,0,3,1", "single,0,1,1", "strikeout,1,1,0", "strikeout,2,1,0",
+          "strikeout,3,,0",
+        ],
+        strikeouts,
+      ],
+    ])
+    expect run_command("plays -r league.json plays.csv --game 1").stdout == """
+      Inning    Play       Outs  Bases  Otters  Herons  Herons win
+      top 1     home run      0              1       0         39%
+      top 1     walk          0      1       1       0         32%
+      top 1     triple        0      3       2       0         16%
+      top 1     single        0      1       3       0         11%
+      top 1     strikeout     1      1       3       0         14%
+      top 1     strikeout     2      1       3       0         17%
+      top 1     strikeout     3              3       0         19%
+      bottom 1  strikeout     1              3       0         11%
+      bottom 1  strikeout     2              3       0          4%
+      bottom 1  strikeout     3              3       0          0%
+
+      Otters 3, Herons 0 (mercy rule in the 1st)
+      Winning play: home run in the top of the 1st
+
+      """
+  })
+}
+
+test "a winning hit with no batter's name isn't credited to its runner" with scenarios {
+  with_tool(() => {
+    write_league(`{"innings": 1, "extra_innings_bases": "2"}`, [
+      [
+        strikeouts,
+        strikeouts,
+        ["single,0,1,1,Maya,", "strikeout,1,1,0", "strikeout,2,1,0", "strikeout,3,,0"],
+        ["double,0,2,1,Luca,", "single,0,1,1,,Luca"],
+      ],
+    ])
+    expect run_command("plays -r league.json plays.csv --game 1").stdout == """
+      Inning    Play       Outs  Bases  Otters  Herons  Herons win
+      top 1     strikeout     1              0       0         59%
+      top 1     strikeout     2              0       0         66%
+      top 1     strikeout     3              0       0         70%
+      bottom 1  strikeout     1              0       0         61%
+      bottom 1  strikeout     2              0       0         54%
+      bottom 1  strikeout     3              0       0         50%
+      top 2     single        0      1       1       0         35%
+      top 2     strikeout     1      1       1       0         45%
+      top 2     strikeout     2      1       1       0         54%
+      top 2     strikeout     3              1       0         59%
+      bottom 2  double        0      2       1       1         88%
+      bottom 2  single        0      1       1       2        100%
+
+      Herons 2, Otters 1 (walk-off in the 2nd)
+      Winning play: single in the bottom of the 2nd
+
+      """
+  })
+}
+
+test "a tie has no winning play" with scenarios {
+  with_tool(() => {
+    write_league(`{"innings": 1, "extra_innings": 0}`, [
+      [["home_run,0,,1,Maya,"] + strikeouts, ["home_run,0,,1,Luca,"] + strikeouts],
+    ])
+    expect run_command("plays -r league.json plays.csv --game 1").stdout == """
+      Inning    Play       Outs  Bases  Otters  Herons  Herons win
+      top 1     home run      0              1       0         25%
+      top 1     strikeout     1              1       0         29%
+      top 1     strikeout     2              1       0         33%
+      top 1     strikeout     3              1       0         35%
+      bottom 1  home run      0              1       1         72%
+      bottom 1  strikeout     1              1       1         64%
+      bottom 1  strikeout     2              1       1         56%
+      bottom 1  strikeout     3              1       1         50%
+
+      Otters 1, Herons 1 (1 inning)
+
+      """
   })
 }

@@ -23,6 +23,10 @@ cp "$(dirname "$0")"/../examples/* .
 expect_exit 0 "$PROGRAM" games --rules league.json plays.csv
 expect_text out 'Comets 14, Foxes 13  walk-off in the 6th'
 
+expect_exit 0 "$PROGRAM" plays --rules league.json plays.csv --game 3
+tail -n 1 out > ending
+expect_text ending 'Winning play: single by Luca in the bottom of the 6th'
+
 expect_exit 0 "$PROGRAM" plays --rules league.json plays.csv --game 5
 tail -n 3 out > ending
 expect_text ending ' 50%'
