@@ -58,9 +58,8 @@ fn card_heading(step: Step, side: Side) -> Text {
   "{half[..1].upper_ascii()}{half[1..]}, {standing} {ours}–{theirs}"
 }
 
-fn card_face(card: Card, step: Step, side: Side, left: F64, height: F64) -> Html {
+fn card_face(card: Card, step: Step, side: Side, left: F64, top: F64, height: F64) -> Html {
   x = left + card_padding
-  top = header_height
   color = swing_color(step)
   change = "{story.percent(step.before)} → {story.percent(step.after, step.ends_game())}"
   rank: Text = if card.rank == 1 { "biggest" } else { "{league.ordinal(card.rank)} biggest" }
@@ -95,15 +94,15 @@ fn draw_cards(frame: Frame, cards: [Card], steps: [Step], side: Side, page_width
 
     // Of two leaders that turn the same way, the one in front turns higher, so they never cross.
     level = if x > start { cards.size - place } else { place + 1 }
-    turn = header_height + height + leader_spacing * F64(level)
-    leader = "M{px(start)} {px(header_height + height)}V{px(turn)}H{px(x)}V{px(frame.y(max(step.before, step.after)))}"
+    turn = frame.cards_top + height + leader_spacing * F64(level)
+    leader = "M{px(start)} {px(frame.cards_top + height)}V{px(turn)}H{px(x)}V{px(frame.y(max(step.before, step.after)))}"
     jump = "M{px(x)} {px(frame.y(step.before))}V{px(frame.y(step.after))}"
     drawing.add("""
       <path d='{leader}' fill='none' stroke='{color}' stroke-opacity='0.7'/>
       <path class='swing' d='{jump}' stroke='{color}' stroke-width='5' stroke-linecap='round'/>
 
       """)
-    drawing.add(card_face(card, step, side, lefts[place], height))
+    drawing.add(card_face(card, step, side, lefts[place], frame.cards_top, height))
   }
 
   drawing

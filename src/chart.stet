@@ -8,6 +8,7 @@ import ./league { Side }
 import ./lettering
 import ./odds { Chance, certain }
 import ./story { Step }
+import ./winner
 
 const paper = "#fffdf8"
 const band = "#f1ede2"
@@ -26,10 +27,13 @@ const plot_height = 360.0
 const usual_plot_width = 950.0
 const narrowest_step = 7.0  // A very long game makes the chart wider.
 const header_height = 104.0
+const winning_height = 24.0  // The header grows by this, unless the game is a tie.
+const winning_size = 16.0
 const footer_height = 136.0
 
 // The plot's place on the page. Each step has a slot of the same width, and jumps in its middle.
-data Frame { left: F64, top: F64, slot: F64, steps: Size }
+// The cards are above it, from `cards_top` down.
+data Frame { cards_top: F64, left: F64, top: F64, slot: F64, steps: Size }
 
 fn Frame.x(self, slots: F64) -> F64 { @left + @slot * slots }
 
@@ -195,20 +199,30 @@ fn banner(y: F64, text: Str, font: Font, page_width: F64) -> Html {
   label(margin, y, text, Font { ..font, size })
 }
 
+fn winning_label(winning: Text?) -> Html {
+  text = winning else return ""
+  label(margin, 82.0 + winning_height, text, Font { size: winning_size, is_bold: true })
+}
+
 // `season` is what the chances were learned from.
 pub fn draw(game: Game, side: Side, steps: [Step], season: [Game]) -> Text {
   require not steps.is_empty()
 
   slot = max(usual_plot_width / F64(steps.size), narrowest_step)
   cards = cards_for(steps, side)
+  winning = winner.line(game)
+  cards_top = header_height + if winning is none { 0.0 } else { winning_height }
   frame = Frame {
+    cards_top,
     left: max(room_for(game.teams.away), room_for(game.teams.home)),
-    top: header_height + card_height(cards) + leaders_height,
+    top: cards_top + card_height(cards) + leaders_height,
     slot,
     steps: steps.size,
   }
 
-  width = frame.right() + plot_right_gap
+  // A long name widens the page, since the winning play has to be whole and easy to read.
+  winning_width = lettering.ample_bold_width(winning else "", winning_size)
+  width = max(frame.right() + plot_right_gap, (winning_width + 2.0 * margin).ceil())
   height = frame.bottom() + footer_height
 
   subject = "{game.teams.of(side)}: chance of winning after every play"
@@ -219,6 +233,7 @@ pub fn draw(game: Game, side: Side, steps: [Step], season: [Game]) -> Text {
     box(0.0, 0.0, width, height, paper),
     banner(54.0, game.final_score(), Font { size: 32.0, is_bold: true }, width),
     banner(82.0, subtitle, Font { size: 16.0, color: muted }, width),
+    winning_label(winning),
     innings(frame, steps),
     totals(frame, game, side),
     grid(frame),

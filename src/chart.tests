@@ -3,6 +3,7 @@ import ./league { Score }
 import ./odds { Odds }
 import ./records
 import ./sandlot { youth_rules }
+import ./tables
 
 fn chart_of(season: [Game], side: Side, rules: league.Rules = youth_rules) -> (Text, List<Step>) {
   steps = story.line(season[0], Odds(rules, habits.learn(season)), side)
@@ -198,10 +199,25 @@ test "the whole picture names only players whose good play helped their own team
   }
 
   season = records.read([records.File { name: "a.csv", text }], rules)
-  svg = chart_of(season, side, rules).0
+  whole = chart_of(season, side, rules).0
   home_steps = chart_of(season, :home, rules).1
+
+  // The winning play helped its team by taking the lead for good, whatever it did to the chances.
+  winning = whole.lines().filter(row => row.contains(">Winning play: ")).join("")
+  svg = whole.lines().filter(row => row != winning).join("\n")
   for index, row in rows[1..] {
     cells = row.split(',').list()
+    for role in ["batter", "runner", "pitcher", "fielder"] {
+      is_earned = match cells[5] {
+        "single" | "double" | "triple" | "home_run" | "walk" => role == "batter"
+        "steal" => role == "runner"
+        else => false
+      }
+
+      expect winning.contains("#{role}{index}#")
+        == (is_earned and winner.find_play(season[0]) == index)
+    }
+
     gain = home_steps[index].swing() * if cells[4] == "bottom" { 1 } else { -1 }
     if svg.contains("#batter{index}#") {
       expect gain > 0 and cells[5] is "single" | "double" | "triple" | "home_run" | "walk"
@@ -421,4 +437,67 @@ test "names that fit beside the usual plot don't move it" {
   svg = chart_between(name, "Herons")
   expect page_width(svg) == 1200.0 and svg.contains("id='line' d='M150 ")
   expect row_of(svg, name)[0].x == 138.0
+}
+
+// Returns how far down the page each card starts.
+fn card_tops(svg: Str) -> List<F64> {
+  svg.lines().filter(row => row.contains("rx='6'")).map(row => number(between(row, " y='", "'")))
+}
+
+fn expect_winning_line(svg: Str, words: Str) {
+  [_, subtitle, shown, ..] = labels(svg) else panic("it has too few labels")
+  (left, right, top, bottom) = extent(shown)
+  expect shown.text == words and shown.size >= 16.0 and svg.count("Winning play") == 1
+  expect left == subtitle.x and right <= page_width(svg)
+  expect extent(subtitle).3 <= top
+  expect not card_tops(svg).is_empty() and card_tops(svg).all(card_top => bottom < card_top)
+}
+
+test "either team's chart and table have the same winning play, and a tie's have none" (
+  seed: u64,
+  small: sandlot.SmallRules,
+  charted: Side,
+  listed: Side,
+) {
+  rules = small.rules()
+  season = sandlot.played(seed, 1, rules, sandlot.hurried)
+  (away, home) = sandlot.season(seed, 1, rules, sandlot.hurried).finals[0]
+  svg = chart_of(season, charted, rules).0
+  listing = tables.of_steps(season[0], listed, chart_of(season, listed, rules).1)
+  if away == home {
+    expect not svg.contains("Winning play") and not listing.contains("Winning play")
+    expect card_tops(svg).all(top => top == 104.0)
+  } else {
+    expect_winning_line(svg, listing.lines().last() else panic("it's empty"))
+  }
+}
+
+fn chart_won_by(name: Str) -> Text {
+  text = """
+    game,away,home,inning,half,play,outs,bases,runs,batter
+    g,A,B,1,top,home_run,0,,1,{name}
+    g,A,B,,,called,,,,
+    """
+  chart_of(records.read([records.File { name: "a.csv", text }], youth_rules), :home).0
+}
+
+test "the winning play is whole and clear of the cards, with any name" (
+  picks: List<(u8, Repeats)>,
+) {
+  name = "1{name_from(picks)}"
+  expect_winning_line(chart_won_by(name), "Winning play: home run by {name} in the top of the 1st")
+}
+
+test "the page grows for the winning play only if its name is very long" {
+  expect page_width(chart_won_by("Maria-Guadalupe Featherstonehaugh-Montgomery")) == 1200.0
+
+  name = "{each(measured_letters).0.char_list()[0]}".repeat(each(40, 60, 300))
+  expect_winning_line(chart_won_by(name), "Winning play: home run by {name} in the top of the 1st")
+}
+
+test "the winning play's name can't add markup, or a control character" {
+  expect_winning_line(
+    chart_won_by("<b>&\u{1}\u{202e}"),
+    "Winning play: home run by &lt;b&gt;&amp;\u{fffd}\u{fffd} in the top of the 1st",
+  )
 }

@@ -582,7 +582,9 @@ test "the chart marks an announcement, and gives no figure for a half with no pl
     svg = read_file("game.svg") else panic("it wasn't saved")
     words = words_on(svg)
     expect svg.contains("stroke-dasharray") and words.contains("|Last inning|")
-    expect words.contains("Game 1, time limit in the 2nd|1st|0|1|2nd|0|Final|Otters|0|Herons|1|")
+    expect words.contains(
+      "Game 1, time limit in the 2nd|Winning play: home run in the bottom of the 1st|1st|0|1|2nd|0|Final|Otters|0|Herons|1|"
+    )
     expect words.contains(
       "|82% → 100%|biggest|Bottom of the 2nd, up 1–0|The last inning is|announced.|That&#39;s the game.|"
     )
@@ -800,5 +802,14 @@ test "a tie has no winning play" with scenarios {
       Otters 1, Herons 1 (1 inning)
 
       """
+  })
+}
+
+test "the chart has the winning play under its subtitle" with scenarios {
+  with_tool(() => {
+    write_league(`{"innings": 2}`, [seesaw])
+    expect run_command("chart -r league.json plays.csv --game 1 --out game.svg") == CommandResult {}
+    words = words_on(read_file("game.svg") else panic("it wasn't saved"))
+    expect words.contains("Game 1, 2 innings|Winning play: triple by Theo in the top of the 2nd|")
   })
 }

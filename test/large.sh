@@ -26,6 +26,7 @@ awk 'function side(inning, half) {
 "$PROGRAM" chart --rules long.json long.csv --game g --out long.svg
 grep -q '>A 1000, B 0<' long.svg
 grep -q '>Loss<' long.svg
+grep -q '>Winning play: home run in the top of the 100th<' long.svg
 
 # A game that's announced before each inning from the 2nd to the 100th, so that all are worked out
 # both ways. Each has a home run in its last inning.
