@@ -51,3 +51,64 @@ README.md or NOTES.md names each of these, so none counts as a bug.
   took a team from 46% to 41%.
 - **The winning play often has no name,** though the ticket asks for one on any play. That's the open
   question in NOTES.md.
+
+## 2027-01-09, of 13c5289
+A second look at the same code, so the two bugs above still stand. Three more small ones, all in what's
+refused. I found no wrong score, panic, lost data or slow run.
+
+### What I tried
+- Each play's chance against the exact one, which a separate model worked out from the habits that made up
+  the games: 9 leagues of 3,000 games, and about 20,000 rows. With caps, mercy rules, extra innings, and
+  calls or announcements between innings, no row was 2 points off. Announcements during an inning are the
+  gap below.
+- 400 charts, with every text measured in Chromium: games of 1 to 30 innings, with long, Cyrillic, Hebrew
+  and Arabic names. No text overlapped another, or left its card or the page.
+- The same season with its games' rows mixed, split over files, and with shuffled columns and notes. All
+  60 charts were the same, byte for byte.
+- 5,000 files of one game each (0.5 s), and a league that plays to the clock with `innings` at 99 (2 s).
+- `--out` as a hard link to an input, the file on standard input, a dangling link or a folder, and printing
+  to a full disk. Stray quotes, semicolons, blank cells, huge numbers in the rules, and rare but legal plays.
+
+### Bugs
+1. **A home run on which a runner is out is refused.** A runner on first misses home plate and is out on
+   appeal. With fewer than two out, the batter still has a home run, and one run scores.
+
+       printf '%s\n' game,away,home,inning,half,play,outs,bases,runs g,A,B,1,top,walk,0,1,0 \
+         g,A,B,1,top,home_run,1,,1 g,A,B,,,called,,, > missed.csv
+       tmp/main games --rules examples/league.json missed.csv
+
+   - Right: "A 1, B 0". README.md lets anyone be put out, and asks only that a home run leave nobody on.
+   - Seen: "missed.csv:3: a home run brings everyone home", with exit code 1. No game can be charted until
+     the scorer writes some other play, such as `triple`, which the chart then reports.
+
+2. **Only the first row with a blank `game` is listed, and right rows are blamed for the others.**
+
+       sed '100s/^2//; 300s/^5//' examples/plays.csv > blank.csv
+       tmp/main games --rules examples/league.json blank.csv
+
+   - Right: lines 100 and 300, which are in games 2 and 5. NOTES.md says that each game's first problem is
+     listed, and that a wrong record is refused with its line.
+   - Seen: line 100, and then line 301, with "the outs, bases and runs add up to more players than were in
+     the play". Line 301 is right as it stands, and line 300 isn't mentioned.
+
+3. **A game or a team that's given just as the records have it is refused,** if it has two spaces in a row
+   or a no-break space.
+
+       sed 's/Foxes/Red  Foxes/; s/^3,/May  3,/' examples/plays.csv > spaced.csv
+       tmp/main plays --rules examples/league.json spaced.csv --game 'May  3'
+       tmp/main plays --rules examples/league.json spaced.csv --game 7 --team 'Red  Foxes'
+
+   - Right: the tables. `--help` says that `--game` is "the game, as the records name it".
+   - Seen: "there's no game" and "--team must be Red Foxes or Otters in this game", with exit code 2. One
+     plain space works. With a no-break space, the name that's refused looks just like the one asked for.
+
+### For the owner to decide
+- **Where umpires announce the last inning while it's being played, the late chances can be 18 points off.**
+  Such a game is learned as called, as NOTES.md says and the ticket asked. So the chances allow for a call
+  until the inning's last out, even once the time for announcing it has passed.
+
+  I made up a league with the example rules that never calls a game. It announces between the halves, in
+  20% of 3rd innings, 50% of 4ths and 70% of 5ths. A home team that ended an unannounced 5th down 5-4 was
+  shown at 7%, and its true chance was 26%. "Play goes on" then took it to 26% and got the third caption,
+  though the game could no longer have stopped there. That caption was on 7 of 196 charts, in seasons of
+  12 and 100 games. Should an inning that ends unannounced count as sure to be followed by another?
