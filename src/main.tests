@@ -813,3 +813,55 @@ test "the chart has the winning play under its subtitle" with scenarios {
     expect words.contains("Game 1, 2 innings|Winning play: triple by Theo in the top of the 2nd|")
   })
 }
+
+// The Comets win this in the bottom of the 1st.
+const luca_singles: List<List<Text>> = [strikeouts, ["triple,0,3,0,Owen,", "single,0,1,1,Luca,"]]
+
+test "a direction mark after a pasted name isn't shown, and needn't be typed" with scenarios {
+  with_tool(() => {
+    write_league(`{"innings": 1}`, [luca_singles], "Foxes,Comets")
+    choice = "-r league.json plays.csv --game 1 --team Comets"
+    unmarked_chart = run_command("chart {choice}").stdout
+
+    text = read_file("plays.csv") else panic("it was written")
+    marked = text.replace("Comets", "Comets\u{200e}").replace("Luca", "Luca\u{200e}")
+    write_file("plays.csv", marked)
+    expect run_command("plays {choice}").stdout == """
+      Inning    Play       Outs  Bases  Foxes  Comets  Comets win
+      top 1     strikeout     1             0       0         60%
+      top 1     strikeout     2             0       0         68%
+      top 1     strikeout     3             0       0         73%
+      bottom 1  triple        0      3      0       0         95%
+      bottom 1  single        0      1      0       1        100%
+
+      Comets 1, Foxes 0 (walk-off in the 1st)
+      Winning play: single by Luca in the bottom of the 1st
+
+      """
+    expect run_command("chart {choice} --out game.svg") == CommandResult {}
+    expect read_file("game.svg") == unmarked_chart
+  })
+}
+
+test "a direction mark in just one row doesn't change its game, its teams or its play"
+    with scenarios {
+  with_tool(() => {
+    write_file(
+      "plays.csv",
+      """
+        game,away,home,inning,half,play,outs,bases,runs,batter
+        May 3,Red Foxes,Comets,1,top,strikeout,1,,0,
+        May 3,\u{200f}Red \u{200e} Foxes,Comets,1,top,strikeout,2,,0,
+        May 3\u{61c},Red Foxes,Comets,1,top,strikeout,3,,0,
+        May 3,Red Foxes,Comets,1,bottom,triple\u{200e},\u{200f}0,3,0,Owen
+        May 3,Red Foxes,Comets,1,bottom,single,0,1,1,Luca
+
+        """,
+    )
+    expect run_command("games -r league.json plays.csv").stdout == """
+      Game   Teams                Final score            Ending
+      May 3  Red Foxes at Comets  Comets 1, Red Foxes 0  walk-off in the 1st
+
+      """
+  })
+}
