@@ -865,3 +865,41 @@ test "a direction mark in just one row doesn't change its game, its teams or its
       """
   })
 }
+
+type Mark = left_to_right | right_to_left | arabic_letter
+
+// Each mark comes with a number that picks its place.
+fn with_marks(text: Str, marks: [(u16, Mark)]) -> Text {
+  var chars = text.char_list()
+  for (place, mark) in marks {
+    chars.insert(Int(place) % (chars.size + 1), ['\u{200e}', '\u{200f}', '\u{61c}'][Int(mark)])
+  }
+
+  chars.map(c => "{c}").join("")
+}
+
+test "direction marks change no answer, wherever they are in the records, --game or --team" (
+  in_records: List<(u16, Mark)>,
+  in_game: List<(u16, Mark)>,
+  in_team: List<(u16, Mark)>,
+) with scenarios {
+  // This has what a spreadsheet adds: a byte-order mark, quotes, an empty row and CR LF.
+  sheet = "\u{feff}{two_games},,,,,,,,,,,\n".replace("Dee", `"Dee, Jr."`).replace("\n", "\r\n")
+  (command, text, game, team, exit_code) = each(
+    ("plays", sheet, "g1", "otters", 0),
+    ("chart", sheet, "g1", "Herons", 0),
+    ("plays", sheet.replace("error,1,1,0", "error,1,1,1"), "g1", "Herons", 1),
+    ("plays", sheet, "g3", "Herons", 2),
+    ("plays", sheet, "g2", "Foxes", 2),
+  )
+
+  with_tool(() => {
+    write_file("plays.csv", text)
+    unmarked = run_command("{command} -r league.json plays.csv -g {game} -t {team}")
+    expect unmarked.exit_code == exit_code
+
+    write_file("plays.csv", with_marks(text, in_records))
+    choice = "-g '{with_marks(game, in_game)}' -t '{with_marks(team, in_team)}'"
+    expect run_command("{command} -r league.json plays.csv {choice}") == unmarked
+  })
+}

@@ -31,6 +31,17 @@ test "a spreadsheet's capitals, spaces, line endings and empty rows are accepted
   expect read_text(text)[0].final_score() == "Otters 1, Herons 0"
 }
 
+test "a direction mark is ignored at every place in a file" {
+  mark = each("\u{200e}", "\u{200f}", "\u{61c}")
+  text = "{header}{walk_off},,,,,,,,,\n\n".replace("\n", "\r\n")
+  [unmarked] = read_text(text) else panic("there's one game")
+  for at in 0..=text.size {
+    season = read_text("{text[..at]}{mark}{text[at..]}")
+    expect season.map(game => (game.id, game.teams, game.plays))
+      == [(unmarked.id, unmarked.teams, unmarked.plays)]
+  }
+}
+
 test "two columns of notes may have the same heading" {
   text = "game,away,home,inning,half,play,outs,bases,runs,Notes,{each("Notes", "notes")}\n"
     + "g1,Otters,Herons,1,top,home_run,0,,1,wow,far\ng1,Otters,Herons,,,called,,,,rain,\n"
