@@ -35,6 +35,11 @@ type Draft { teams: Teams, book: Scorebook, file: Text, line: Int, is_refused: B
 
 data Row { columns: [Text], cells: [Text] } where columns.size == cells.size
 
+// Drops the invisible direction marks that come with pasted text.
+pub fn without_marks(text: Str) -> Text {
+  text.replace("\u{200e}", "").replace("\u{200f}", "").replace("\u{61c}", "")
+}
+
 // A column that the file lacks reads as blank.
 fn cell(row: Row, column: Str) -> Text {
   index = row.columns.find_where(name => name == column) else return ""
@@ -166,7 +171,9 @@ fn read_file(
   proved require all_follow(drafts, rules)
   claim all_follow(drafts, rules)
 
-  var reader = csv.reader(file.text, ',')
+  // The marks go first, since one may be in a heading, in an empty row or outside a cell's quotes.
+  unmarked = without_marks(file.text)
+  var reader = csv.reader(unmarked, ',')
   columns = read_header(file.name, edit reader)
   while reader.next() {
     invariant all_follow(drafts, rules)
