@@ -903,3 +903,34 @@ test "direction marks change no answer, wherever they are in the records, --game
     expect run_command("{command} -r league.json plays.csv {choice}") == unmarked
   })
 }
+
+// Returns the file and line of each problem, in records that have to be refused.
+fn blamed(files: Str) -> List<Text> {
+  ran = run_command("games -r league.json {files}")
+  expect ran.exit_code == 1 and ran.stdout.is_empty()
+  ran.stderr.lines().map(message => "{message.trim_prefix("swing: ").cut_text(": ").0}")
+}
+
+test "each row with a blank `game` is listed, and the right row after it isn't" with scenarios {
+  with_tool(() => {
+    write_file(
+      "plays.csv",
+      """
+        game,away,home,inning,half,play,outs,bases,runs,batter
+        1,Foxes,Comets,1,top,strikeout,1,,0,
+        1,Foxes,Comets,1,top,fly,2,,0,
+        2,Otters,Herons,1,top,walk,0,1,0,
+        2,Otters,Herons,1,top,strikeout,1,1,0,
+        ,Otters,Herons,1,top,walk,1,12,0,
+        2,Otters,Herons,1,top,double,1,23,1,
+        3,Owls,Hawks,1,top,strikeout,1,,0,
+        ,Owls,Hawks,1,top,walk,1,1,0,
+        3,Owls,Hawks,1,top,steal,1,2,0,
+        2,Otters,Herons,,,called,,,,
+        3,Owls,Hawks,,,called,,,,
+
+        """,
+    )
+    expect blamed("plays.csv") == ["plays.csv:3", "plays.csv:6", "plays.csv:9"]
+  })
+}
