@@ -30,6 +30,8 @@
     play, by the runs that counted. Every game has one, however it ends, except a tie.
 13. The table and the chart give the same line for the winning play, for either team.
 14. The direction marks U+200E, U+200F and U+061C never change which game or team is meant, or any answer.
+15. Up to a blank `game`, each game's first problem is listed. It causes no right row to be blamed, and no
+    game to be called unfinished.
 
 ## Other rules
 - A tie is half a win, so its line ends at 50%.
@@ -41,8 +43,8 @@
 - Every game that's still in doubt has the same chance of being called, whether it's close or lopsided.
 - A batter may be named for a hit that helped their team, even if someone was out on it.
 - The chances follow the league's records, even where that makes a good play cost its team a few points.
-- One wrong record stops every command, whichever game it's in. Each game's first problem is listed,
-  but reading stops at a line that isn't CSV in UTF-8, or doesn't have a cell for each column.
+- One wrong record stops every command, whichever game it's in. Reading stops at a line that isn't CSV
+  in UTF-8, or doesn't have a cell for each column.
 - Rows with the same `game` are one game, even in different files, so each game needs its own id.
 - Being out of reach under the cap doesn't end a game. A league that stops there adds a `called` row.
 - A game that's called during an inning is learned as called after it. Five games that went on are

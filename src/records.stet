@@ -14,7 +14,8 @@ const name_columns: List<Text> = ["batter", "runner", "pitcher", "fielder"]
 pub data File { name: Text, text: Text }
 pub data Problem { file: Text, line: Int, message: Text }
 
-// Has the first problem in each game, so that a scorer can mend them all at once.
+// Has the first problem in each game, as far as the records can be followed, so that a scorer can
+// mend them all at once.
 pub data Unreadable { problems: List<Problem> }
 
 pub fn Problem.text(self) -> Text { "{@file}:{@line}: {@message}" }
@@ -110,7 +111,6 @@ fn read_teams(row: Row) -> Teams { Teams { away: cell(row, "away"), home: cell(r
 fn Draft.add(edit self, row: Row) {
   claim @book.rules == old @book.rules
 
-  if cell(row, "game").is_empty() { fail BadRow { message: "`game` is blank" } }
   if read_teams(row) != @teams {
     fail BadRow { message: "the teams aren't those of this game's first row" }
   }
@@ -167,6 +167,7 @@ fn read_file(
   rules: Rules,
   edit drafts: Map<Text, Draft>,
   edit problems: List<Problem>,
+  edit has_blank_game: Bool,
 ) {
   proved require all_follow(drafts, rules)
   claim all_follow(drafts, rules)
@@ -182,7 +183,15 @@ fn read_file(
     if reader.row.all(text => text.is_blank()) { continue }
     if reader.row.size != columns.size { fail csv.ParseError { line, kind: :wrong_cell_count } }
     row = Row { columns, cells: reader.row }
-    edit draft = drafts.get_or_insert_by(cell(row, "game"), () => {
+    id = cell(row, "game")
+    if id.is_empty() {
+      has_blank_game = true
+      problems.push(Problem { file: file.name, line, message: "`game` is blank" })
+    }
+
+    // Any game may have lost that row, so no later one can be judged.
+    if has_blank_game { continue }
+    edit draft = drafts.get_or_insert_by(id, () => {
       Draft { teams: read_teams(row), book: Scorebook(rules), file: file.name, line }
     })
 
@@ -203,9 +212,9 @@ pub fn read(files: [File], rules: Rules) -> List<Game> {
     every game in result { game.rules == rules }
   }
 
-  var drafts = Map<Text, Draft>(), problems = List<Problem>()
+  var drafts = Map<Text, Draft>(), problems = List<Problem>(), has_blank_game = false
   for file in files {
-    read_file(file, rules, edit drafts, edit problems) catch e {
+    read_file(file, rules, edit drafts, edit problems, edit has_blank_game) catch e {
       problems.push(match e {
         Problem(problem) => problem
         csv.ParseError(bad) => Problem {
@@ -219,6 +228,9 @@ pub fn read(files: [File], rules: Rules) -> List<Game> {
       fail Unreadable { problems }
     }
   }
+
+  // A row with a blank `game` may be the end of any game that looks unfinished.
+  if has_blank_game { fail Unreadable { problems } }
 
   var season = List<Game>()
   for id, draft in take drafts {

@@ -91,7 +91,8 @@ test "each bad cell is named, with its line" {
 }
 
 test "a game needs an id, and a play before it's called" {
-  expect problems(header + walk_off.replace("g1", "")) == ["a.csv:2: `game` is blank"]
+  expect problems(header + walk_off.replace("g1", ""))
+    == [2, 3, 4, 5].map(line => "a.csv:{line}: `game` is blank")
   expect problems(header + "g1,Otters,Herons,,,called,,,,\n")
     == ["a.csv:2: a game can't be called before its first play"]
 }
