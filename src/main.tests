@@ -980,3 +980,25 @@ test "just the rows at fault are listed, as far as the records can be followed" 
     }
   })
 }
+
+test "a game and a team can be given as the records have them, with their odd spaces"
+    with scenarios {
+  with_tool(() => {
+    write_league(`{"innings": 1}`, [luca_singles], "Red\u{a0}Foxes,Comets")
+    text = read_file("plays.csv") else panic("it was written")
+    write_file("plays.csv", text.replace("\n1,", "\nMay  3,"))
+    choice = "--game 'May  3 ' --team 'red\u{a0}foxes\u{200f}'"
+    expect run_command("plays -r league.json plays.csv {choice}").stdout == """
+      Inning    Play       Outs  Bases  Red Foxes  Comets  Red Foxes win
+      top 1     strikeout     1                 0       0            40%
+      top 1     strikeout     2                 0       0            32%
+      top 1     strikeout     3                 0       0            27%
+      bottom 1  triple        0      3          0       0             5%
+      bottom 1  single        0      1          0       1             0%
+
+      Comets 1, Red Foxes 0 (walk-off in the 1st)
+      Winning play: single by Luca in the bottom of the 1st
+
+      """
+  })
+}
