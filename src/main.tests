@@ -1002,3 +1002,44 @@ test "a game and a team can be given as the records have them, with their odd sp
       """
   })
 }
+
+// What's typed before, between and after a name's two words. Each number picks a character.
+data Spacing { before: List<u8>, between: List<u8>, after: List<u8> }
+
+fn gap(picks: [u8]) -> Text {
+  picks.map(pick => [" ", "\u{a0}", "\t", "\u{3000}", "\u{200e}"][pick % 5]).join("")
+}
+
+fn Spacing.around(self, first: Str, second: Str) -> Text {
+  space = [" ", "\u{a0}"][@between.size % 2]
+  "{gap(@before)}{first}{gap(@between)}{space}{second}{gap(@after)}"
+}
+
+// Each name has a neighbor that differs only by having no space, or by its capitals.
+test "spacing never changes which game or team is meant, and capitals matter only in a game" (
+  written: Spacing,
+  typed: Spacing,
+) with scenarios {
+  text = """
+    game,away,home,inning,half,play,outs,bases,runs
+    May3,Red Foxes,RedFoxes,1,top,walk,0,1,0
+    may 3,Red Foxes,RedFoxes,1,top,double,0,2,0
+    May 3,Red Foxes,RedFoxes,1,top,triple,0,3,0
+    May3,Red Foxes,RedFoxes,,,called,,,
+    may 3,Red Foxes,RedFoxes,,,called,,,
+    May 3,Red Foxes,RedFoxes,,,called,,,
+    """
+  with_tool(() => {
+    command = "plays -r league.json plays.csv"
+    write_file("plays.csv", text)
+    plain = run_command("{command} -g 'May 3' -t 'Red Foxes'")
+    expect plain.stdout.contains("triple") and plain.stdout.contains("Red Foxes win")
+
+    respaced = text.replace("May 3", written.around("May", "3"))
+    write_file("plays.csv", respaced.replace("Red Foxes", written.around("Red", "Foxes")))
+    team = typed.around("RED", "foxes")
+    expect run_command("{command} -g '{typed.around("May", "3")}' -t '{team}'") == plain
+    expect run_command("{command} -g '{typed.around("MAY", "3")}'")
+      == refused(2, "there's no game `MAY 3`. `swing games` lists them")
+  })
+}
