@@ -29,7 +29,8 @@
 12. The winner wasn't ahead just before the winning play, and is ahead after it and after every later
     play, by the runs that counted. Every game has one, however it ends, except a tie.
 13. The table and the chart give the same line for the winning play, for either team.
-14. The direction marks U+200E, U+200F and U+061C never change which game or team is meant, or any answer.
+14. The direction marks U+200E, U+200F and U+061C never change any answer. Neither they nor doubled
+    spaces change which game or team is meant.
 15. Up to a blank `game`, each game's first problem is listed. It causes no right row to be blamed, and no
     game to be called unfinished.
 

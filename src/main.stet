@@ -52,13 +52,12 @@ fn read_season(files: [cli.File], rules: Rules) -> List<Game> {
 
 // Learns from the whole season, and returns the chosen team's line in the chosen game.
 fn follow(season: [Game], rules: Rules, choice: Choice) -> (Game, Side, List<Step>) {
-  id = records.without_marks(choice.game)
+  id = records.as_cell(choice.game)
   game = season.first_where(each_game => each_game.id == id)
     else fail BadInput { message: "there's no game `{id}`. `swing games` lists them" }
-  side = game.teams.side_of(records.without_marks(choice.team else game.teams.home))
-    else fail BadInput {
-      message: "--team must be {game.teams.away} or {game.teams.home} in this game",
-    }
+  side = game.teams.side_of(records.as_cell(choice.team else game.teams.home)) else fail BadInput {
+    message: "--team must be {game.teams.away} or {game.teams.home} in this game",
+  }
 
   (game, side, story.line(game, Odds(rules, habits.learn(season)), side))
 }

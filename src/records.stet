@@ -37,14 +37,19 @@ type Draft { teams: Teams, book: Scorebook, file: Text, line: Int, is_refused: B
 data Row { columns: [Text], cells: [Text] } where columns.size == cells.size
 
 // Drops the invisible direction marks that come with pasted text.
-pub fn without_marks(text: Str) -> Text {
+fn without_marks(text: Str) -> Text {
   text.replace("\u{200e}", "").replace("\u{200f}", "").replace("\u{61c}", "")
 }
+
+fn single_spaced(text: Str) -> Text { unicode.words(text).join(" ") }
+
+// Returns what a cell with this text reads as, so that a typed name can be compared with one.
+pub fn as_cell(text: Str) -> Text { single_spaced(without_marks(text)) }
 
 // A column that the file lacks reads as blank.
 fn cell(row: Row, column: Str) -> Text {
   index = row.columns.find_where(name => name == column) else return ""
-  unicode.words(row.cells[index]).join(" ")
+  single_spaced(row.cells[index])
 }
 
 fn number(row: Row, column: Str) -> Int {
