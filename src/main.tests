@@ -1043,3 +1043,49 @@ test "spacing never changes which game or team is meant, and capitals matter onl
       == refused(2, "there's no game `MAY 3`. `swing games` lists them")
   })
 }
+
+test "a home run counts when a runner is out on it, and so do all its runs on a walk-off"
+    with scenarios {
+  with_tool(() => {
+    write_league(`{"innings": 1}`, [
+      [
+        ["walk,0,1,0,Zoe,", "home_run,1,,1,Maya,"] + strikeouts[1..],
+        ["single,0,1,0,Owen,", "walk,0,12,0,Ivy,", "single,0,123,0,Beck,", "home_run,1,,3,Luca,"],
+      ],
+    ])
+    expect run_command("plays -r league.json plays.csv --game 1").stdout == """
+      Inning    Play       Outs  Bases  Otters  Herons  Herons win
+      top 1     walk          0      1       0       0         40%
+      top 1     home run      1              1       0         38%
+      top 1     strikeout     2              1       0         43%
+      top 1     strikeout     3              1       0         47%
+      bottom 1  single        0      1       1       0         62%
+      bottom 1  walk          0     12       1       0         77%
+      bottom 1  single        0    123       1       0         89%
+      bottom 1  home run      1              1       3        100%
+
+      Herons 3, Otters 1 (walk-off in the 1st)
+      Winning play: home run by Luca in the bottom of the 1st
+
+      """
+    words = words_on(run_command("chart -r league.json plays.csv --game 1").stdout)
+    expect words.contains("|Luca hits a home run.|A runner is out.|3 runs score.|")
+
+    write_league(`{"innings": 1, "run_cap": 2}`, [[strikeouts, walks + ["home_run,1,,3"]]])
+    expect run_command("games -r league.json plays.csv").stdout.contains("Herons 2, Otters 0")
+  })
+}
+
+test "a home run that makes the third out, scores no run or leaves a runner on is told so"
+    with scenarios {
+  (rows, message) = each(
+    (strikeouts[..2] + ["walk,2,1,0", "home_run,3,,1"], "5: a home run can't make the third out"),
+    (walks[..1] + ["home_run,2,,0"], "3: a home run scores at least one run"),
+    (walks[..1] + ["home_run,0,3,1"], "3: a home run leaves nobody on base"),
+  )
+
+  with_tool(() => {
+    write_league(`{"innings": 1}`, [[rows + called]])
+    expect run_command("games -r league.json plays.csv") == refused(1, "plays.csv:{message}")
+  })
+}
