@@ -165,9 +165,18 @@ pub fn Diamond.impossibility(self, kind: Kind, move: Move) -> Impossibility? {
     match kind {
       :double => move.bases is 0 | 2 | 4 | 6
       :triple => move.bases is 0 | 4
-      :home_run => move.bases == 0 and move.outs == 0
+      :home_run => move.bases == 0
       else => true
     }
+  }
+
+  // A home run stands just when someone scores, everyone else is out, and that isn't three outs.
+  claim if kind == :home_run {
+    (result is none)
+      == (move.runs >= 1
+        and move.bases == 0
+        and move.runs + move.outs == runners(@bases) + 1
+        and @outs + move.outs < 3)
   }
 
   batters = if kind.is_batters { 1 } else { 0 }

@@ -111,7 +111,9 @@ fn fits(kind: Kind, outs_before: Int, trips: [Trip]) -> Bool {
     :single | :error => true
     :double => trips.all(trip => trip.to >= 2)
     :triple => trips.all(trip => trip.to >= 3)
-    :home_run => trips.all(trip => trip.to == scored)
+    :home_run => trips[0].to == scored
+      and trips.all(trip => trip.to == scored or trip.to == put_out)
+      and outs_before + trips.count(trip => trip.to == put_out) < 3
     :walk | :intentional_walk | :interference => trips.size < 4 or lead.to == scored
     :hit_by_pitch => trips.all(trip => {
       is_forced = trips.count(other => other.from < trip.from) == trip.from
