@@ -51,7 +51,9 @@ pub table Impossibility | message: Str {
   missing_player        | "a player in this play isn't out, on base or home"
   ran_backward          | "a runner went back to an earlier base"
   nothing_happened      | "no runner moved or was put out"
-  short_home_run        | "a home run brings everyone home"
+  short_home_run        | "a home run leaves nobody on base"
+  scoreless_home_run    | "a home run scores at least one run"
+  home_run_third_out    | "a home run can't make the third out"
   short_hit             | "a double leaves nobody on first, and a triple nobody on first or second"
   run_on_third_out      | "no run scores when the batter makes the third out"
   batter_reached        | "the batter is out on this kind of play, and can't be on base"
@@ -125,7 +127,9 @@ fn Diamond.misfit(self, kind: Kind, move: Move) -> Impossibility? {
   match kind {
     :double if runners(move.bases, 1) > 0 => :short_hit
     :triple if runners(move.bases, 2) > 0 => :short_hit
-    :home_run if move.runs != runners(@bases) + 1 => :short_home_run
+    :home_run if @is_ended_by(move) => :home_run_third_out
+    :home_run if move.bases != 0 => :short_home_run
+    :home_run if move.runs == 0 => :scoreless_home_run
     :walk | :intentional_walk | :interference if @bases == 7 and move.runs == 0 => :no_run
     :hit_by_pitch if move != forced_move(@bases) => :dead_ball
     :fielders_choice | :sacrifice if @bases == 0 => :no_runner

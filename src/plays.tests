@@ -38,6 +38,28 @@ test "each impossible play gets its own reason" {
   expect judge("1", :home_run, 0, "3", 1) == :short_home_run
 }
 
+test "a home run is refused only for a reason that's true of it" {
+  diamond = each(all_diamonds())
+  players = runners(diamond.bases) + 1
+  for number in 0..160 {
+    move = Move { outs: number / 40, bases: number % 8, runs: number / 8 % 5 }
+    listed = move.outs + runners(move.bases) + move.runs
+    why = diamond.impossibility(:home_run, move) else continue
+    is_true = match why {
+      :too_many_outs => diamond.outs + move.outs > 3
+      :extra_player => listed > players
+      :missing_player => listed < players
+      :ran_backward => move.bases % 4 == 3 and diamond.bases == 4
+      :home_run_third_out => diamond.outs + move.outs == 3
+      :short_home_run => move.bases != 0
+      :scoreless_home_run => move.runs == 0
+      else => false
+    }
+
+    expect (move, why, is_true) == (move, why, true)
+  }
+}
+
 test "no run scores when the batter makes the third out" {
   kind = each(Kind.flyout, Kind.groundout, Kind.batter_out)
   expect judge("3", kind, 1, "", 1, outs_before: 2) == :run_on_third_out
