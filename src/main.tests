@@ -1089,3 +1089,18 @@ test "a home run that makes the third out, scores no run or leaves a runner on i
     expect run_command("games -r league.json plays.csv") == refused(1, "plays.csv:{message}")
   })
 }
+
+// Returns the text with each ~ as the byte E9, which is é as a spreadsheet on Windows saves it.
+fn not_utf8(text: Str) -> List<u8> { text.bytes.replace("~", [0xe9]) }
+
+test "a line that isn't UTF-8 is listed after the problems before it, and reading stops there"
+    with scenarios {
+  with_tool(() => {
+    write_file("plays.csv", not_utf8(two_games.replace("error", "fly").replace("Quinn", "Jos~")))
+    expect blamed("plays.csv") == ["plays.csv:3", "plays.csv:5"]
+
+    write_file("first.csv", two_games.replace("error", "fly").replace("\ng", "\nh"))
+    expect blamed("first.csv plays.csv missing.csv")
+      == ["first.csv:3", "plays.csv:3", "plays.csv:5"]
+  })
+}
