@@ -935,31 +935,40 @@ test "each row with a blank `game` is listed, and the right row after it isn't" 
   })
 }
 
-type Fault = blank_game | unknown_play | extra_cell
+type Fault = blank_game | unknown_play | extra_cell | stray_quote | bad_byte
 
 // Three games of four rows take turns, and go on from a.csv to b.csv. Each fault comes with a
-// number that picks its row.
+// number that picks its row. A long note takes two lines, and any bad byte is in the second.
 test "just the rows at fault are listed, as far as the records can be followed" (
   faults: List<(u8, Fault)>,
   split: u8,
+  has_long_notes: Bool,
 ) with scenarios {
   plays = ["top,strikeout,1,,0", "top,walk,1,1,0", "top,groundout,3,,0", "bottom,home_run,0,,1"]
   header = "game,away,home,inning,half,play,outs,bases,runs,notes\n"
-  var files = [copy header.bytes, copy header.bytes], expected = List<Text>()
+  var files = List.filled(2, "{header}"), expected = List<Text>()
   var wrong_games = Set<Int>(), has_blank = false, has_stopped = false
   for index in 0..12 {
     own = faults.filter(fault => fault.0 % 12 == index).map(fault => fault.1)
     game = index % 3
     id: Text = if own.has(:blank_game) { ["", " ", "\u{a0}\u{200e}"][game] } else { "g{game}" }
     play = if own.has(:unknown_play) { "top,fly,1,,0" } else { plays[index / 3] }
-    notes = if own.has(:extra_cell) { "windy,cold" } else { "windy" }
+    away = if own.has(:stray_quote) { `Ott"ers` } else { "Otters" }
+    note = if own.has(:bad_byte) { "Jos~" } else { "windy" }
+    var notes: Text = if has_long_notes { "\"cold\n{note}\"" } else { note }
+    if own.has(:extra_cell) { notes.add(",wet") }
 
     file = if index < split % 13 { 0 } else { 1 }
-    place = "{["a", "b"][file]}.csv:{files[file].count(byte => byte == '\n') + 1}"
-    files[file].extend("{id},Otters,Herons,1,{play},{notes}\n")
+    name = ["a.csv", "b.csv"][file]
+    line = files[file].count("\n") + 1
+    place = "{name}:{line}"
+    files[file].add("{id},{away},Herons,1,{play},{notes}\n")
     if has_stopped { continue }
 
-    if own.has(:extra_cell) {
+    if own.has(:bad_byte) and not own.has(:stray_quote) {
+      expected.push("{name}:{if has_long_notes { line + 1 } else { line }}")
+      has_stopped = true
+    } else if own.has(:extra_cell) or own.has(:stray_quote) {
       expected.push(place)
       has_stopped = true
     } else if own.has(:blank_game) {
@@ -971,8 +980,8 @@ test "just the rows at fault are listed, as far as the records can be followed" 
   }
 
   with_tool(() => {
-    write_file("a.csv", files[0])
-    write_file("b.csv", files[1])
+    write_file("a.csv", not_utf8(files[0]))
+    write_file("b.csv", not_utf8(files[1]))
     if faults.is_empty() {
       expect run_command("games -r league.json a.csv b.csv").exit_code == 0
     } else {
