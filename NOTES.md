@@ -31,8 +31,8 @@
 13. The table and the chart give the same line for the winning play, for either team.
 14. The direction marks U+200E, U+200F and U+061C never change any answer. Neither they nor doubled
     spaces change which game or team is meant.
-15. Up to a blank `game`, each game's first problem is listed. It causes no right row to be blamed, and no
-    game to be called unfinished.
+15. Up to a blank `game` or an unreadable line, each game's first problem is listed. Neither causes a right
+    row to be blamed, or a game to be called unfinished.
 
 ## Other rules
 - A tie is half a win, so its line ends at 50%.
@@ -44,8 +44,8 @@
 - Every game that's still in doubt has the same chance of being called, whether it's close or lopsided.
 - A batter may be named for a hit that helped their team, even if someone was out on it.
 - The chances follow the league's records, even where that makes a good play cost its team a few points.
-- One wrong record stops every command, whichever game it's in. Reading stops at a line that isn't CSV
-  in UTF-8, or doesn't have a cell for each column.
+- One wrong record stops every command, whichever game it's in.
+- A row that runs over several lines, one of which isn't UTF-8, isn't judged. Only that line is listed.
 - Rows with the same `game` are one game, even in different files, so each game needs its own id.
 - Being out of reach under the cap doesn't end a game. A league that stops there adds a `called` row.
 - A game that's called during an inning is learned as called after it. Five games that went on are

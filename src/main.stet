@@ -46,7 +46,14 @@ fn read_rules(file: cli.File) -> Rules {
 }
 
 fn read_season(files: [cli.File], rules: Rules) -> List<Game> {
-  texts = files.map(file => records.File.decode(file.text(), io.read(file.path())))
+  var texts = List<records.File>()
+  for file in files {
+    decoded = records.File.decode(file.text(), io.read(file.path()))
+    is_last = decoded.bad_line is not none  // Reading stops there, so no later file is opened.
+    texts.push(decoded)
+    if is_last { break }
+  }
+
   records.read(texts, rules)
 }
 

@@ -1113,3 +1113,20 @@ test "a line that isn't UTF-8 is listed after the problems before it, and readin
       == ["first.csv:3", "plays.csv:3", "plays.csv:5"]
   })
 }
+
+test "a line that isn't UTF-8 is told as that, unless a quote before it is never closed"
+    with scenarios {
+  message = "this line isn't UTF-8. Save the file as CSV in UTF-8"
+  (text, problem) = each(
+    (two_games.replace("away", "aw~y"), "1: {message}"),
+    (two_games.replace("Cy", `"Cy"~`), "4: {message}"),
+    (two_games.replace("Cy", `"Cy~`), "4: {message}"),
+    ("{two_games}\n~", "9: {message}"),
+    (two_games.replace("Bo", `"Bo`).replace("Dee", "D~e"), "3: a quote isn't closed"),
+  )
+
+  with_tool(() => {
+    write_file("plays.csv", not_utf8(text))
+    expect run_command("games -r league.json plays.csv") == refused(1, "plays.csv:{problem}")
+  })
+}

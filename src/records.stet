@@ -11,7 +11,8 @@ const required_columns: List<Text> = [
 
 const name_columns: List<Text> = ["batter", "runner", "pitcher", "fielder"]
 
-pub data File { name: Text, text: Text }
+// `bad_line` is the first line that isn't UTF-8. Only the rows that end before it are read.
+pub data File { name: Text, text: Text, bad_line: Int? = none }
 pub data Problem { file: Text, line: Int, message: Text }
 
 // Has the first problem in each game, as far as the records can be followed, so that a scorer can
@@ -21,12 +22,13 @@ pub data Unreadable { problems: List<Problem> }
 pub fn Problem.text(self) -> Text { "{@file}:{@line}: {@message}" }
 
 pub fn File.decode(name: Str, bytes: [u8]) -> File {
+  claim (result.bad_line is none) == (bytes.utf8() is not none)
+
   if bytes.utf8() is some(text) { return File { name, text } }
 
   index = bytes.split('\n').list().find_where(line => line.utf8() is none)
     else panic("no character has a line break in it")
-  message = "this line isn't UTF-8. Save the file as CSV in UTF-8"
-  fail Unreadable { problems: [Problem { file: name, line: index + 1, message }] }
+  File { name, text: bytes.utf8_lossy(), bad_line: index + 1 }
 }
 
 data BadRow { message: Text }
@@ -141,9 +143,23 @@ spec fn all_follow(drafts: Map<Text, Draft>, rules: Rules) -> Bool {
   every _, draft in drafts { draft.book.rules == rules }
 }
 
+// Reads the next row, and returns false if there's none. It fails at a line that isn't UTF-8.
+fn next_row(file: File, edit reader: csv.Reader) -> Bool {
+  line = file.bad_line else return reader.next()
+  has_row = reader.next() catch bad {
+    if bad.line < line { fail bad }
+    false
+  }
+
+  // A quoted cell may run over several lines.
+  if has_row and reader.line + reader.row.sum(text => text.count("\n")) < line { return true }
+  message = "this line isn't UTF-8. Save the file as CSV in UTF-8"
+  fail Problem { file: file.name, line, message }
+}
+
 // Returns the columns' names. Those that are ignored may repeat, which csv.named_reader refuses.
-fn read_header(file_name: Str, edit reader: csv.Reader) -> List<Text> {
-  columns: List<Text> = if reader.next() {
+fn read_header(file: File, edit reader: csv.Reader) -> List<Text> {
+  columns: List<Text> = if next_row(file, edit reader) {
     reader.row.map(name => name.trim().lower_ascii())
   } else {
     []
@@ -153,14 +169,14 @@ fn read_header(file_name: Str, edit reader: csv.Reader) -> List<Text> {
     count = columns.count(column => column == name)
     if count == 0 and required_columns.has(name) {
       fail Problem {
-        file: file_name,
+        file: file.name,
         line: reader.line,
         message: "there's no column named `{name}`",
       }
     }
 
     if count > 1 {
-      fail Problem { file: file_name, line: reader.line, message: "two columns are named `{name}`" }
+      fail Problem { file: file.name, line: reader.line, message: "two columns are named `{name}`" }
     }
   }
 
@@ -176,12 +192,13 @@ fn read_file(
 ) {
   proved require all_follow(drafts, rules)
   claim all_follow(drafts, rules)
+  claim if succeeds { file.bad_line is none }
 
   // The marks go first, since one may be in a heading, in an empty row or outside a cell's quotes.
   unmarked = without_marks(file.text)
   var reader = csv.reader(unmarked, ',')
-  columns = read_header(file.name, edit reader)
-  while reader.next() {
+  columns = read_header(file, edit reader)
+  while next_row(file, edit reader) {
     invariant all_follow(drafts, rules)
 
     line = reader.line
@@ -215,6 +232,11 @@ pub fn read(files: [File], rules: Rules) -> List<Game> {
   // Every game was replayed under this league's rules.
   claim if succeeds {
     every game in result { game.rules == rules }
+  }
+
+  // Nothing is charted or learned from if any file has a line that isn't UTF-8.
+  claim if succeeds {
+    every file in files { file.bad_line is none }
   }
 
   var drafts = Map<Text, Draft>(), problems = List<Problem>(), has_blank_game = false
