@@ -1,12 +1,7 @@
 # Notes
 
 ## Open questions
-- The ticket on the winning play names the row's batter or runner for any play, which clashes with rule 6:
-  "error by Bo" or "wild pitch by Ray" reads as that child's mistake, and "strikeout by Bo" is one. Rule 6
-  is kept. The line names a player only for the plays that a caption credits to a batter or a runner:
-  a hit, a walk, a sacrifice, or a steal with nobody out on it. Any other reads as if the row had no name:
-  "Winning play: error in the bottom of the 6th". Should it name someone on the milder ones, such as an
-  `advance`, an intentional walk, a hit batter, or a groundout or fielder's choice that brings in the run?
+None.
 
 ## Rules that must always hold
 1. The line ends exactly at a win, a loss or a tie, and it's the one that the final score gives.
@@ -16,7 +11,7 @@
 4. One fluke in a situation that we've seldom seen doesn't decide what that situation is worth.
 5. The captions go to the largest swings.
 6. No child is named for a mistake. A caption, or the winning play's line, names only a player who did
-   something well.
+   something well. That line names one only for a hit, a walk, a sacrifice, or a steal with nobody out on it.
 7. A record that can't be right is refused, with its line, and is never charted or learned from.
 8. Except on a home run, a home team that ends the game while it's batting wins by the least lead
    that ends it. Every other run counts, up to the cap, and this changes no result and no chance.
