@@ -1,8 +1,8 @@
 import ./habits
 import ./league { Score }
 import ./odds { Odds }
-import ./records
 import ./sandlot { youth_rules }
+import ./scorer
 import ./tables
 
 fn chart_of(season: [Game], side: Side, rules: league.Rules = youth_rules) -> (Text, List<Step>) {
@@ -198,7 +198,7 @@ test "the whole picture names only players whose good play helped their own team
     text.add("{row.split(',').list()[..9].join(",")},{names.join(",")}\n")
   }
 
-  season = records.read([records.File { name: "a.csv", text }], rules)
+  season = scorer.read(text, rules)
   whole = chart_of(season, side, rules).0
   home_steps = chart_of(season, :home, rules).1
 
@@ -240,7 +240,7 @@ test "a line that never moves is drawn with no cards" {
 
 test "a name can't add markup, or a character that XML forbids" {
   text = sandlot.season(1, 1).csv.replace("Otters", "<b>&\u{1}\u{ffff}")
-  svg = chart_of(records.read([records.File { name: "a.csv", text }], youth_rules), :away).0
+  svg = chart_of(scorer.read(text, youth_rules), :away).0
   expect svg.contains("&lt;b&gt;&amp;")
   expect not svg.contains(each("<b>", "\u{1}", "\u{ffff}"))
 }
@@ -352,8 +352,8 @@ test "a mark at either end or in the middle is clear of the axis, the result and
     (top_homer + last + top_homer.repeat(200) + "g,A,B,,,called,,,\n", 1),
   )
 
-  text = "game,away,home,inning,half,play,outs,bases,runs\n{rows}"
-  season = records.read([records.File { name: "a.csv", text }], rules)
+  text = "{scorer.header}\n{rows}"
+  season = scorer.read(text, rules)
   expect_mark(chart_of(season, each(Side.all), rules).0, index)
 }
 
@@ -368,7 +368,7 @@ fn name_from(picks: [(u8, Repeats)]) -> Text {
 fn chart_between(away: Str, home: Str, side: Side = :home) -> Text {
   rules = league.Rules { innings: 1, extra_innings: 0 }
   text = sandlot.season(1, 1, rules).csv.replace("Otters,Herons", "{away},{home}")
-  chart_of(records.read([records.File { name: "a.csv", text }], rules), side, rules).0
+  chart_of(scorer.read(text, rules), side, rules).0
 }
 
 fn page_width(svg: Str) -> F64 { number(between(svg, " width='", "'")) }
@@ -474,11 +474,11 @@ test "either team's chart and table have the same winning play, and a tie's have
 
 fn chart_won_by(name: Str) -> Text {
   text = """
-    game,away,home,inning,half,play,outs,bases,runs,batter
+    {scorer.header},batter
     g,A,B,1,top,home_run,0,,1,{name}
     g,A,B,,,called,,,,
     """
-  chart_of(records.read([records.File { name: "a.csv", text }], youth_rules), :home).0
+  chart_of(scorer.read(text, youth_rules), :home).0
 }
 
 test "the winning play is whole and clear of the cards, with any name" (

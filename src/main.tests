@@ -1,8 +1,9 @@
 // These tests run the real main on a simulated machine.
 import server/scenarios { CommandResult, read_file, run_command, start_command, write_file }
+import ./scorer { header, not_utf8 }
 
 const two_games = """
-  game,away,home,inning,half,play,outs,bases,runs,batter,pitcher,fielder
+  {header},batter,pitcher,fielder
   g1,Otters,Herons,1,top,strikeout,1,,0,Ana,Pia,
   g1,Otters,Herons,1,top,error,1,1,0,Bo,Pia,Fin
   g1,Otters,Herons,1,top,groundout,3,,0,Cy,Pia,Gus
@@ -101,7 +102,7 @@ test "going on where games are often called is a step of its own, and can get a 
     with scenarios {
   first_inning = ["top,home_run,0,,1"]
     + ["top", "bottom"].flat_map(half => [1, 2, 3].map(outs => "{half},strikeout,{outs},,0"))
-  var text = "game,away,home,inning,half,play,outs,bases,runs\n"
+  var text = "{header}\n"
   for game in 1..=20 {
     for row in first_inning { text.add("{game},Otters,Herons,1,{row}\n") }
     if game == 1 { text.add("1,Otters,Herons,2,top,walk,0,1,0\n") }
@@ -122,7 +123,7 @@ test "going on where games are often called is a step of its own, and can get a 
 test "stopping a game that's out of reach doesn't put a close one at risk of being called"
     with scenarios {
   // Under a cap of 1, the Otters' two runs can't be matched in the one inning that's left.
-  var text = "game,away,home,inning,half,play,outs,bases,runs\n"
+  var text = "{header}\n"
   for (game, innings) in [("lopsided", 2), ("close", 3)] {
     for inning in 1..=innings {
       outs = [1, 2, 3].map(count => "strikeout,{count},,0")
@@ -174,7 +175,7 @@ test "a wrong record in any game stops every command, and nothing is saved" with
   with_tool(() => {
     game =
       rows.map(row => "g3,Otters,Herons,1,top,{row}\n").join("") + "g3,Otters,Herons,,,called,,,\n"
-    write_file("more.csv", "game,away,home,inning,half,play,outs,bases,runs\n{game}")
+    write_file("more.csv", "{header}\n{game}")
     command = each("games", "plays --game g1", "chart --game g1")
     expect run_command("{command} -r league.json plays.csv more.csv -o saved")
       == refused(1, "more.csv:{message}")
@@ -184,8 +185,7 @@ test "a wrong record in any game stops every command, and nothing is saved" with
 
 test "a record that isn't UTF-8 exits with 1, and gives its line" with scenarios {
   with_tool(() => {
-    // This is José, as a spreadsheet on Windows saves it.
-    write_file("plays.csv", two_games.bytes.replace("Cy", concat(["Jos", [0xe9]])))
+    write_file("plays.csv", not_utf8(two_games.replace("Cy", "Jos~")))
     expect run_command("games -r league.json plays.csv")
       == refused(1, "plays.csv:4: this line isn't UTF-8. Save the file as CSV in UTF-8")
   })
@@ -849,7 +849,7 @@ test "a direction mark in just one row doesn't change its game, its teams or its
     write_file(
       "plays.csv",
       """
-        game,away,home,inning,half,play,outs,bases,runs,batter
+        {header},batter
         May 3,Red Foxes,Comets,1,top,strikeout,1,,0,
         May 3,\u{200f}Red \u{200e} Foxes,Comets,1,top,strikeout,2,,0,
         May 3\u{61c},Red Foxes,Comets,1,top,strikeout,3,,0,
@@ -916,7 +916,7 @@ test "each row with a blank `game` is listed, and the right row after it isn't" 
     write_file(
       "plays.csv",
       """
-        game,away,home,inning,half,play,outs,bases,runs,batter
+        {header},batter
         1,Foxes,Comets,1,top,strikeout,1,,0,
         1,Foxes,Comets,1,top,fly,2,,0,
         2,Otters,Herons,1,top,walk,0,1,0,
@@ -945,8 +945,7 @@ test "just the rows at fault are listed, as far as the records can be followed" 
   has_long_notes: Bool,
 ) with scenarios {
   plays = ["top,strikeout,1,,0", "top,walk,1,1,0", "top,groundout,3,,0", "bottom,home_run,0,,1"]
-  header = "game,away,home,inning,half,play,outs,bases,runs,notes\n"
-  var files = List.filled(2, "{header}"), expected = List<Text>()
+  var files = List.filled(2, "{header},notes\n"), expected = List<Text>()
   var wrong_games = Set<Int>(), has_blank = false, has_stopped = false
   for index in 0..12 {
     own = faults.filter(fault => fault.0 % 12 == index).map(fault => fault.1)
@@ -1030,7 +1029,7 @@ test "spacing never changes which game or team is meant, and capitals matter onl
   typed: Spacing,
 ) with scenarios {
   text = """
-    game,away,home,inning,half,play,outs,bases,runs
+    {header}
     May3,Red Foxes,RedFoxes,1,top,walk,0,1,0
     may 3,Red Foxes,RedFoxes,1,top,double,0,2,0
     May 3,Red Foxes,RedFoxes,1,top,triple,0,3,0
@@ -1098,9 +1097,6 @@ test "a home run that makes the third out, scores no run or leaves a runner on i
     expect run_command("games -r league.json plays.csv") == refused(1, "plays.csv:{message}")
   })
 }
-
-// Returns the text with each ~ as the byte E9, which is é as a spreadsheet on Windows saves it.
-fn not_utf8(text: Str) -> List<u8> { text.bytes.replace("~", [0xe9]) }
 
 test "a line that isn't UTF-8 is listed after the problems before it, and reading stops there"
     with scenarios {

@@ -1,7 +1,8 @@
 import ./sandlot
+import ./scorer
 
 const one_inning = Rules { innings: 1 }
-const header = "game,away,home,inning,half,play,outs,bases,runs,batter\n"
+const header = "{scorer.header},batter\n"
 
 const walk_off = """
   g1,Otters,Herons,1,top,strikeout,1,,0,Ana
@@ -11,7 +12,7 @@ const walk_off = """
 
   """
 
-fn read_text(text: Str) -> List<Game> { read([File { name: "a.csv", text }], one_inning) }
+fn read_text(text: Str) -> List<Game> { scorer.read(text, one_inning) }
 
 fn problems(text: Str) -> List<Text> {
   _ = read_text(text) catch e { return e.problems.map(problem => problem.text()) }
@@ -43,7 +44,7 @@ test "a direction mark is ignored at every place in a file" {
 }
 
 test "two columns of notes may have the same heading" {
-  text = "game,away,home,inning,half,play,outs,bases,runs,Notes,{each("Notes", "notes")}\n"
+  text = "{scorer.header},Notes,{each("Notes", "notes")}\n"
     + "g1,Otters,Herons,1,top,home_run,0,,1,wow,far\ng1,Otters,Herons,,,called,,,,rain,\n"
   expect problems(text) == []
 }
@@ -122,15 +123,14 @@ test "a game's rows may be mixed with another's, and go on in the next file" {
   rows = walk_off.lines()
   first = "{header}{rows[0]}\ng2,Foxes,Comets,1,top,home_run,0,,1,Eli\n{rows[1]}\n"
   second = "{header}{rows[2]}\ng2,Foxes,Comets,,,called,,,,\n{rows[3]}\n"
-  season =
-    read([File { name: "a.csv", text: first }, File { name: "b.csv", text: second }], one_inning)
+  season = scorer.read_all([first, second], one_inning)
   expect season.map(game => game.final_score()) == ["Herons 1, Otters 0", "Foxes 1, Comets 0"]
   expect season[0].plays == read_text(header + walk_off)[0].plays
 }
 
 test "each name is read from its own column" {
   text = """
-    fielder,pitcher,runner,batter,game,away,home,inning,half,play,outs,bases,runs
+    fielder,pitcher,runner,batter,{scorer.header}
     Fin,Pia,Ray,Bea,g1,Otters,Herons,1,top,walk,0,1,0
     ,,,,g1,Otters,Herons,,,called,,,
     """
@@ -150,7 +150,7 @@ test "a game is refused if any half-inning's last play is lost or repeated" (
       (rows[..index + 1] + rows[index + 2..]).join(""),
       (rows[..index + 2] + rows[index + 1..]).join(""),
     ] {
-      expect read([File { name: "a.csv", text }], rules) fails Unreadable { .. }
+      expect scorer.read(text, rules) fails Unreadable { .. }
     }
   }
 }
@@ -178,7 +178,7 @@ test "a `called` row is accepted just when all that it says is true of the game"
     is_true =
       truths.any(truth => [0, 1, 2, 3, 4].all(at => said[at] == "" or said[at] == truth[at]))
 
-    refused_at = read([File { name: "a.csv", text }], rules).map(_ => 0) catch e {
+    refused_at = scorer.read(text, rules).map(_ => 0) catch e {
       e.problems.map(problem => Int(problem.line))
     }
 
@@ -224,9 +224,7 @@ test "a `last_inning` row is accepted just when all that it says is true of the 
     text = "{rows[..last + 1].join("\n")}\n{row}\n1,Otters,Herons,,,called,,,,,,,\n"
 
     // The `called` row may be refused, since the announcement can end the game.
-    is_refused = read([File { name: "a.csv", text }], rules).is_empty() catch e {
-      e.problems[0].line == last + 2
-    }
+    is_refused = scorer.read(text, rules).is_empty() catch e { e.problems[0].line == last + 2 }
 
     expect (row, is_refused)
       == (row, [0, 1, 2, 3, 4].any(at => said[at] != "" and said[at] != truth[at]))
@@ -252,6 +250,6 @@ test "damaged records are read or refused, and never panic" (position: u16, new_
 test "games end as an independent umpire ends them" (seed: u64, small: sandlot.SmallRules) {
   rules = small.rules()
   made = sandlot.season(seed, 4, rules, each(sandlot.Style { time_limit: 0.2 }, sandlot.hurried))
-  season = read([File { name: "made.csv", text: made.csv }], rules)
+  season = scorer.read(made.csv, rules)
   expect season.map(game => (Int(game.score.away), Int(game.score.home))) == made.finals
 }

@@ -3,7 +3,7 @@
 import random
 import ./games { Game }
 import ./league { Rules }
-import ./records
+import ./scorer
 
 pub const youth_rules = Rules {
   innings: 6,
@@ -223,7 +223,7 @@ pub fn season(
 ) -> Season {
   var rng = random.new(seed), finals = List<(Int, Int)>()
   var line_scores = List<[List<Int>; 2]>()
-  var csv = "game,away,home,inning,half,play,outs,bases,runs,batter,runner,pitcher,fielder\n"
+  var csv = "{scorer.full_header}\n"
   for number in 0..count {
     clubs = [Club.all[number % 4], Club.all[(number + 1 + number / 4 % 3) % 4]]
     var game = Match { id: "{number + 1}", clubs }
@@ -243,10 +243,7 @@ pub fn played(
   rules: Rules = youth_rules,
   style: Style = Style {},
 ) -> List<Game> {
-  records.read(
-    [records.File { name: "made.csv", text: season(seed, count, rules, style).csv }],
-    rules,
-  )
+  scorer.read(season(seed, count, rules, style).csv, rules)
 }
 
 type Few = Int where 1 <= it <= 6

@@ -1,6 +1,6 @@
 import ./habits
-import ./records
 import ./sandlot
+import ./scorer
 
 test "both teams' lines run unbroken from even to the result" (
   seed: u64,
@@ -81,7 +81,7 @@ test "up to its announcement, a game has the line that it would have had with no
     written = rows.filter(row => row.starts_with("{game.id},"))
     index = written.find_where(row => row.contains("last_inning")) else continue
     text = "{rows[0]}\n{written[..=index].join("\n").replace("last_inning", "called")}\n"
-    stopped = records.read([records.File { name: "a.csv", text }], rules)[0]
+    stopped = scorer.read(text, rules)[0]
 
     [with_row, without] = [game, stopped].map(version => {
       line(version, league_odds, :home)

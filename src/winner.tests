@@ -1,13 +1,13 @@
 import ./league { Rules }
-import ./records
 import ./sandlot
+import ./scorer
 
 // Returns a game that's called after these rows, each of which starts at its `inning` cell.
 fn called_after(rows: [Str], rules: Rules = Rules { innings: 6 }) -> Game {
-  var text = "game,away,home,inning,half,play,outs,bases,runs,batter,runner,pitcher,fielder\n"
+  var text = "{scorer.full_header}\n"
   for row in rows { text.add("g,Otters,Herons,{row},Bea,Ray,Pia,Fin\n") }
   text.add("g,Otters,Herons,,,called,,,,,,,\n")
-  records.read([records.File { name: "a.csv", text }], rules)[0]
+  scorer.read(text, rules)[0]
 }
 
 test "the winning play takes the lead, and a later one that adds to it doesn't count" {
