@@ -115,7 +115,8 @@ test "the largest swings come first, and a play that changes nothing gets no cap
 }
 
 test "both teams' charts get the same captions, on the largest swings" (seed: u64) {
-  season = sandlot.played(seed, 1, style: each(sandlot.Style { time_limit: 0.3 }, sandlot.hurried))
+  season =
+    sandlot.season(seed, 1, style: each(sandlot.Style { time_limit: 0.3 }, sandlot.hurried)).games
   league_odds = Odds(youth_rules, habits.learn(season))
   steps = story.line(season[0], league_odds, :home)
   captions = choose(steps, :home)

@@ -50,8 +50,9 @@ fn jump_xs(svg: Str) -> List<F64> {
 
 test "the drawn line has every step, and ends at the final score's result" (seed: u64, side: Side) {
   style = each(sandlot.Style { time_limit: 0.3 }, sandlot.hurried)
-  (svg, steps) = chart_of(sandlot.played(seed, 1, style: style), side)
-  (away, home) = sandlot.season(seed, 1, style: style).finals[0]
+  season = sandlot.season(seed, 1, style: style)
+  (svg, steps) = chart_of(season.games, side)
+  (away, home) = season.finals[0]
   margin_of_win = if side == :home { home - away } else { away - home }
 
   // The axis's labels are 5 below their lines.
@@ -69,7 +70,7 @@ test "the drawn line has every step, and ends at the final score's result" (seed
 }
 
 test "the axis is evenly labeled, and the shading is in the color of the team that's favored" {
-  svg = chart_of(sandlot.played(1, 1), each(Side.all)).0
+  svg = chart_of(sandlot.season(1, 1).games, each(Side.all)).0
   axis = labels(svg)
     .filter(item => item.color == muted and item.text.ends_with("%"))
     .sorted_by(item => item.y)
@@ -89,7 +90,7 @@ test "the axis is evenly labeled, and the shading is in the color of the team th
 }
 
 test "every inning that was played is labeled, and every other one is shaded" (seed: u64) {
-  season = sandlot.played(seed, 1, style: sandlot.Style { time_limit: 0.3 })
+  season = sandlot.season(seed, 1, style: sandlot.Style { time_limit: 0.3 }).games
   svg = chart_of(season, :home).0
   played = season[0].last_half().inning
   for inning in 1..=8 {
@@ -106,8 +107,9 @@ test "either team's chart has the line score that a separate umpire kept" (
 ) {
   rules = small.rules()
   style = each(sandlot.Style { time_limit: 0.3 }, sandlot.hurried)
-  (svg, steps) = chart_of(sandlot.played(seed, 1, rules, style), side, rules)
-  kept = sandlot.season(seed, 1, rules, style).line_scores[0]
+  season = sandlot.season(seed, 1, rules, style)
+  (svg, steps) = chart_of(season.games, side, rules)
+  kept = season.line_scores[0]
   jumps = jump_xs(svg)
   headings = row_of(svg, "Final")
   expect text_y(svg, "Otters") < text_y(svg, "Herons")
@@ -149,11 +151,8 @@ test "each card has the charted team's chances and score, and its swing's rank" 
   side: Side,
 ) {
   rules = small.rules()
-  (svg, steps) = chart_of(
-    sandlot.played(seed, 1, rules, each(sandlot.Style { time_limit: 0.3 }, sandlot.hurried)),
-    side,
-    rules,
-  )
+  style = each(sandlot.Style { time_limit: 0.3 }, sandlot.hurried)
+  (svg, steps) = chart_of(sandlot.season(seed, 1, rules, style).games, side, rules)
   jumps = jump_xs(svg)
   sizes = steps.map(step => (step.after - step.before).abs())
 
@@ -232,7 +231,7 @@ test "the whole picture names only players whose good play helped their own team
 }
 
 test "a line that never moves is drawn with no cards" {
-  season = sandlot.played(1, 1)
+  season = sandlot.season(1, 1).games
   flat = chart_of(season, :home).1.map(step => Step { ..step, before: 500_000, after: 500_000 })
   svg = draw(season[0], :home, flat, season)
   expect jump_xs(svg).size == flat.size and not svg.contains("biggest")
@@ -246,7 +245,7 @@ test "a name can't add markup, or a character that XML forbids" {
 }
 
 test "each caption is written out, and marks its own swing" (seed: u64, side: Side) {
-  (svg, steps) = chart_of(sandlot.played(seed, 1), side)
+  (svg, steps) = chart_of(sandlot.season(seed, 1).games, side)
   jumps = between(svg, "id='line' d='", "'")
   texts =
     svg.lines().filter(row => row.starts_with("<text")).map(row => between(row, "'>", "</text>"))
@@ -333,7 +332,7 @@ test "just the announced games have a mark, at the announcement and clear of oth
 ) {
   rules = small.rules()
   style = sandlot.Style { time_limit: 0.3, announces_early: 0.3, announces_late: 0.03 }
-  (svg, steps) = chart_of(sandlot.played(seed, 1, rules, style), side, rules)
+  (svg, steps) = chart_of(sandlot.season(seed, 1, rules, style).games, side, rules)
   match steps.find_where(step => step.cause is :announced(_)) {
     some(index) => expect_mark(svg, index)
     none => expect not svg.contains("dasharray") and not svg.contains("Last inning")
@@ -460,10 +459,10 @@ test "either team's chart and table have the same winning play, and a tie's have
   listed: Side,
 ) {
   rules = small.rules()
-  season = sandlot.played(seed, 1, rules, sandlot.hurried)
-  (away, home) = sandlot.season(seed, 1, rules, sandlot.hurried).finals[0]
-  svg = chart_of(season, charted, rules).0
-  listing = tables.of_steps(season[0], listed, chart_of(season, listed, rules).1)
+  season = sandlot.season(seed, 1, rules, sandlot.hurried)
+  (away, home) = season.finals[0]
+  svg = chart_of(season.games, charted, rules).0
+  listing = tables.of_steps(season.games[0], listed, chart_of(season.games, listed, rules).1)
   if away == home {
     expect not svg.contains("Winning play") and not listing.contains("Winning play")
     expect card_tops(svg).all(top => top == 104.0)

@@ -54,7 +54,7 @@ test "no one play, anywhere, moves more than 2.5% of any situation's chances" (
 }
 
 test "every play of every game counts toward its own situation" {
-  season = sandlot.played(3, 200, style: each(sandlot.Style {}, sandlot.hurried))
+  season = sandlot.season(3, 200, style: each(sandlot.Style {}, sandlot.hurried)).games
   habits = learn(season)
   played = season.flat_map(game => game.plays)
   for diamond in plays.all_diamonds() {
@@ -87,7 +87,7 @@ test "a borrowed third out scores no run, and doesn't clear the bases with fewer
 }
 
 test "every situation gets possible moves whose chances add up to 1" (seed: u64, games: u8) {
-  habits = learn(sandlot.played(seed, games % 4))
+  habits = learn(sandlot.season(seed, games % 4).games)
   for diamond in plays.all_diamonds() {
     moves = habits.next_moves(diamond)
     expect (moves.values().sum() - 1.0).abs() < 1e-12
@@ -99,12 +99,12 @@ test "every situation gets possible moves whose chances add up to 1" (seed: u64,
 }
 
 test "a time limit is learned from the games that were called" {
-  habits = learn(sandlot.played(1, 400, style: sandlot.Style { time_limit: 0.4 }))
+  habits = learn(sandlot.season(1, 400, style: sandlot.Style { time_limit: 0.4 }).games)
   expect habits.call_chance(3) == 0.0
   expect 0.33 < habits.call_chance(4) < 0.47
 
   // The only game is called after the 4th.
-  expect learn(sandlot.played(1, 1, style: sandlot.Style { time_limit: 1.0 })).call_chance(4)
+  expect learn(sandlot.season(1, 1, style: sandlot.Style { time_limit: 1.0 }).games).call_chance(4)
     == 1.0 / 6.0
 }
 
@@ -147,7 +147,7 @@ test "a call is learned from just when the game could still have been won or tie
   small: sandlot.SmallRules,
 ) {
   rules = small.rules()
-  game = sandlot.played(seed, 1, rules)[0]
+  game = sandlot.season(seed, 1, rules).games[0]
   for count in 1..game.plays.size {
     is_learned = not learn_time_limits([called_after(game, count, rules)]).calls.is_empty()
     expect (count, is_learned) == (count, is_still_open(rules, game.plays[count].before))
@@ -159,7 +159,7 @@ test "it changes no chance of a call whether a league plays out its hopeless gam
   small: sandlot.SmallRules,
 ) {
   rules = Rules { ..small.rules(), innings: 7 }  // Time runs out only after the 4th.
-  season = sandlot.played(seed, 12, rules, sandlot.Style { time_limit: 0.3 })
+  season = sandlot.season(seed, 12, rules, sandlot.Style { time_limit: 0.3 }).games
   stopped = season.map(game => {
     match game.plays.find_where(play => not is_still_open(rules, play.before)) {
       some(count) => called_after(game, count, rules)
@@ -171,14 +171,14 @@ test "it changes no chance of a call whether a league plays out its hopeless gam
 }
 
 test "announcements are learned from the games that went on to each inning" {
-  habits = learn(sandlot.played(1, 400, style: sandlot.Style { announces_early: 0.3 }))
+  habits = learn(sandlot.season(1, 400, style: sandlot.Style { announces_early: 0.3 }).games)
   expect habits.announcement_chance(1) == 0.0
   for inning in 2..=4 {
     expect 0.23 < habits.announcement_chance(inning) < 0.37 and habits.call_chance(inning) == 0.0
   }
 
   // In the only game, the 2nd is announced.
-  expect learn(sandlot.played(1, 1, style: sandlot.Style { announces_early: 1.0 }))
+  expect learn(sandlot.season(1, 1, style: sandlot.Style { announces_early: 1.0 }).games)
       .announcement_chance(2)
     == 1.0 / 6.0
 }
@@ -189,7 +189,7 @@ test "calls and announcements are learned just as the league's games had them" (
   small: sandlot.SmallRules,
 ) {
   rules = Rules { ..small.rules(), innings: each(small.innings, 7) }
-  season = sandlot.played(seed, 12, rules, sandlot.hurried)
+  season = sandlot.season(seed, 12, rules, sandlot.hurried).games
   habits = learn(season)
 
   // Each game's plays as far as any announcement, and whether there was one.
@@ -224,7 +224,7 @@ test "a game that's announced during an inning is learned as if it were called a
   small: sandlot.SmallRules,
 ) {
   rules = small.rules()
-  season = sandlot.played(seed, 6, rules, sandlot.Style { announces_late: 0.05 })
+  season = sandlot.season(seed, 6, rules, sandlot.Style { announces_late: 0.05 }).games
   stopped = season.map(game => match game.plays.find_where(play => play.announcement is not none) {
     some(index) => called_after(game, index + 1, rules)
     none => game

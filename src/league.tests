@@ -1,11 +1,4 @@
-const youth = Rules {
-  innings: 6,
-  run_cap: 5,
-  uncapped_from: 6,
-  mercy: [Mercy { lead: 15, after_inning: 3 }, Mercy { lead: 10, after_inning: 4 }],
-  extra_innings: 1,
-  extra_innings_bases: "2",
-}
+import ./sandlot { youth_rules }
 
 const grand_slam = Move { outs: 0, bases: 0, runs: 4 }
 const last_out = Move { outs: 1, bases: 0, runs: 0 }
@@ -27,19 +20,19 @@ fn loaded(
   }
 }
 
-fn ending(now: Situation, move: Move, rules: Rules = youth) -> Ending? {
+fn ending(now: Situation, move: Move, rules: Rules = youth_rules) -> Ending? {
   kind: Kind = if move == grand_slam { :home_run } else { :strikeout }
   if rules.after(now, kind, move).1 is :over(how) { how } else { none }
 }
 
 test "the cap ends a half-inning, and runs past it don't count" {
-  (score, next) = youth.after(loaded(2, :away, 3, 0, half_runs: 3), :home_run, grand_slam)
+  (score, next) = youth_rules.after(loaded(2, :away, 3, 0, half_runs: 3), :home_run, grand_slam)
   expect score == Score { away: 5, home: 0 }
-  expect next == :next_half(youth.opening(HalfInning { inning: 2, batting: :home }, score))
+  expect next == :next_half(youth_rules.opening(HalfInning { inning: 2, batting: :home }, score))
 }
 
 test "an open inning has no cap" {
-  (score, next) = youth.after(loaded(6, :away, 3, 0, half_runs: 3), :home_run, grand_slam)
+  (score, next) = youth_rules.after(loaded(6, :away, 3, 0, half_runs: 3), :home_run, grand_slam)
   expect score.away == 7
   expect next is :same_half(now) and now.half_runs == 7
 }
@@ -63,10 +56,10 @@ test "the mercy rule waits until the trailing team has had its turn" {
 }
 
 test "a tied game goes on for as many innings as the league allows" {
-  expect youth.after(loaded(6, :home, 4, 4), :strikeout, last_out).1 is :next_half(now)
+  expect youth_rules.after(loaded(6, :home, 4, 4), :strikeout, last_out).1 is :next_half(now)
     and now.diamond.bases == 2
   expect ending(loaded(7, :home, 4, 4), last_out) == :played_out
-  expect ending(loaded(6, :home, 4, 4), last_out, Rules { ..youth, extra_innings: 0 })
+  expect ending(loaded(6, :home, 4, 4), last_out, Rules { ..youth_rules, extra_innings: 0 })
     == :played_out
   expect ending(loaded(30, :home, 4, 4), last_out, Rules { innings: 6 }) is none
 }
@@ -76,7 +69,7 @@ fn once(announced: Announced, now: Situation) -> Situation { Situation { ..now, 
 test "an announced inning ends the game as a last inning does, but a tie stands" {
   announced: Announced = each(:before_inning, :during_inning)
   inning = each(2, 4, 6, 7)
-  rules = Rules { ..youth, extra_innings: each(none, some(1)) }
+  rules = Rules { ..youth_rules, extra_innings: each(none, some(1)) }
   expect ending(once(announced, loaded(inning, :away, 3, each(4, 20))), last_out, rules)
     == :time_limit
   expect ending(once(announced, loaded(inning, :away, 4, 4)), last_out, rules) is none
@@ -94,7 +87,7 @@ test "only an inning that's announced before it starts loses its cap, and only i
     (false, Announced.before_inning, 5),
   )
 
-  rules = Rules { ..youth, uncapped_if_announced }
+  rules = Rules { ..youth_rules, uncapped_if_announced }
   top = once(announced, loaded(2, :away, 3, 0, half_runs: 3))
   bottom = once(announced, loaded(2, :home, 9, 3, half_runs: 3))
   expect rules.after(top, :home_run, grand_slam).0.away == runs

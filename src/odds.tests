@@ -82,7 +82,7 @@ test "the chances match a model that follows every play forward" {
     sandlot.Style { time_limit: 0.3, announces_early: 0.3, announces_late: 0.02 },
   )
 
-  season = sandlot.played(7, 12, rules, style)
+  season = sandlot.season(7, 12, rules, style).games
   learned = habits.learn(season)
   odds = Odds(rules, learned)
   var known = Map<Situation, F64>()
@@ -101,7 +101,8 @@ test "the chances match a model that follows every play forward" {
 
 test "a game starts even, and a bigger lead never hurts" (seed: u64, small: sandlot.SmallRules) {
   rules = small.rules()
-  odds = odds_for(sandlot.played(seed, 2, rules, each(sandlot.Style {}, sandlot.hurried)), rules)
+  odds =
+    odds_for(sandlot.season(seed, 2, rules, each(sandlot.Style {}, sandlot.hurried)).games, rules)
   expect odds.at(rules.first_pitch()) == certain / 2
   for inning in 1..=rules.innings {
     expect List.filled_by(25, home => odds.at(opening_at(inning, :away, 12, home))).is_sorted()
@@ -113,7 +114,7 @@ test "a game starts even, and a bigger lead never hurts" (seed: u64, small: sand
 test "extreme habits give every situation a chance that's in range" {
   rules = each(Rules { innings: 3 }, Rules { innings: 3, run_cap: 2 })
   style = sandlot.Style { walks: each(0.0, 0.99) }
-  odds = odds_for(sandlot.played(1, 2, Rules { innings: 3 }, style), rules)
+  odds = odds_for(sandlot.season(1, 2, Rules { innings: 3 }, style).games, rules)
   for inning in 1..=4 {
     for batting in Side.all {
       for diamond in plays.all_diamonds() {
@@ -129,7 +130,7 @@ test "extreme habits give every situation a chance that's in range" {
 }
 
 test "a deficit beyond the cap is hopeless, unless the last inning is open" {
-  season = sandlot.played(1, 10)
+  season = sandlot.season(1, 10).games
   capped = odds_for(season, Rules { ..youth_rules, uncapped_from: none })
   expect capped.at(opening_at(6, :home, 6, 0)) == 0
   expect capped.at(opening_at(6, :home, 5, 0)) > 0
@@ -142,15 +143,15 @@ test "the hope of an open inning keeps a team alive that the cap would have beat
   open = Rules { ..capped, uncapped_if_announced: true }
   style = sandlot.Style { announces_early: 0.3 }
   nine_down = opening_at(2, :home, 9, 0)
-  expect odds_for(sandlot.played(1, 20, open, style), open).at(nine_down) > 0
-  expect odds_for(sandlot.played(1, 20, capped, style), capped).at(nine_down) == 0
-  expect odds_for(sandlot.played(1, 20, open), open).at(nine_down) == 0
+  expect odds_for(sandlot.season(1, 20, open, style).games, open).at(nine_down) > 0
+  expect odds_for(sandlot.season(1, 20, capped, style).games, capped).at(nine_down) == 0
+  expect odds_for(sandlot.season(1, 20, open).games, open).at(nine_down) == 0
 }
 
 // Every situation borrows a little of the fluke, so its effect adds up over a rally.
 test "a grand slam or a triple play moves no chance of winning by more than a few points" {
   (other_games, most) = each((0, 60_000), (12, 25_000))
-  others = sandlot.played(5, other_games)
+  others = sandlot.season(5, other_games).games
   header = "{scorer.header}\n"
   walks = ["1", "12", "123"].map(bases => "g,A,B,1,top,walk,0,{bases},0\n").join("")
   fluke = "g,A,B,1,top,{each("home_run,0,,4", "groundout,3,,0")}\n"
@@ -170,8 +171,8 @@ test "a grand slam or a triple play moves no chance of winning by more than a fe
 }
 
 test "a league with more walks has more comebacks" {
-  tidy = odds_for(sandlot.played(1, 20, style: sandlot.Style { walks: 0.05 }))
-  wild = odds_for(sandlot.played(1, 20, style: sandlot.Style { walks: 0.4 }))
+  tidy = odds_for(sandlot.season(1, 20, style: sandlot.Style { walks: 0.05 }).games)
+  wild = odds_for(sandlot.season(1, 20, style: sandlot.Style { walks: 0.4 }).games)
   three_down = opening_at(6, :home, 3, 0)
   expect wild.at(three_down) > 2 * tidy.at(three_down)
 }
@@ -184,11 +185,11 @@ test "teams win other games about as often as the chances say" {
     (Rules { ..youth_rules, uncapped_if_announced: true }, sandlot.hurried),
   )
 
-  odds = odds_for(sandlot.played(1, 100, rules, style), rules)
+  odds = odds_for(sandlot.season(1, 100, rules, style).games, rules)
 
   // For each fifth of the scale, this has the total error and the number of plays.
   var fifths = List.filled(5, (0, 0))
-  for game in sandlot.played(2, 2000, rules, style) {
+  for game in sandlot.season(2, 2000, rules, style).games {
     earned = (1 + game.score.lead().sign()) * certain / 2
     for play in game.plays {
       chance = odds.at(play.before)

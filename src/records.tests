@@ -143,8 +143,9 @@ test "a game is refused if any half-inning's last play is lost or repeated" (
   small: sandlot.SmallRules,
 ) {
   rules = small.rules()
-  rows = sandlot.season(seed, 1, rules).csv.lines().map(row => "{row}\n")
-  for index, play in sandlot.played(seed, 1, rules)[0].plays {
+  season = sandlot.season(seed, 1, rules)
+  rows = season.csv.lines().map(row => "{row}\n")
+  for index, play in season.games[0].plays {
     if play.next is :same_half(_) { continue }
     for text in [
       (rows[..index + 1] + rows[index + 2..]).join(""),
@@ -248,8 +249,7 @@ test "damaged records are read or refused, and never panic" (position: u16, new_
 
 // A game that's read without a problem has ended each half-inning just where the other umpire did.
 test "games end as an independent umpire ends them" (seed: u64, small: sandlot.SmallRules) {
-  rules = small.rules()
-  made = sandlot.season(seed, 4, rules, each(sandlot.Style { time_limit: 0.2 }, sandlot.hurried))
-  season = scorer.read(made.csv, rules)
-  expect season.map(game => (Int(game.score.away), Int(game.score.home))) == made.finals
+  style = each(sandlot.Style { time_limit: 0.2 }, sandlot.hurried)
+  season = sandlot.season(seed, 4, small.rules(), style)
+  expect season.games.map(game => (Int(game.score.away), Int(game.score.home))) == season.finals
 }

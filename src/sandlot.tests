@@ -27,9 +27,15 @@ pub data Style {
 // A league whose games end in every way that there is.
 pub const hurried = Style { time_limit: 0.3, announces_early: 0.15, announces_late: 0.01 }
 
-// `finals` has each game's away and home runs, and `line_scores` each team's in every half-inning
-// that it batted in.
-pub data Season { csv: Text, finals: List<(Int, Int)>, line_scores: List<[List<Int>; 2]> }
+// `games` are what the program makes of `csv`, and the rest is what this umpire made of the same
+// plays. `finals` has each game's away and home runs, and `line_scores` each team's in every
+// half-inning that it batted in.
+pub data Season {
+  csv: Text,
+  games: List<Game>,
+  finals: List<(Int, Int)>,
+  line_scores: List<[List<Int>; 2]>,
+}
 
 table Club | title: Str | roster: Str {
   otters   | "Otters"   | "Maya Theo Priya Jonah Luz Kenji Ada Omar Wren"
@@ -233,17 +239,7 @@ pub fn season(
     line_scores.push(game.line_score)
   }
 
-  Season { csv, finals, line_scores }
-}
-
-// Returns a made-up season as the program reads it.
-pub fn played(
-  seed: u64,
-  count: Int,
-  rules: Rules = youth_rules,
-  style: Style = Style {},
-) -> List<Game> {
-  scorer.read(season(seed, count, rules, style).csv, rules)
+  Season { csv, games: scorer.read(csv, rules), finals, line_scores }
 }
 
 type Few = Int where 1 <= it <= 6

@@ -8,11 +8,11 @@ test "both teams' lines run unbroken from even to the result" (
 ) {
   rules = small.rules()
   style = each(sandlot.Style { time_limit: 0.3 }, sandlot.hurried)
-  season = sandlot.played(seed, 3, rules, style)
-  league_odds = Odds(rules, habits.learn(season))
-  for number, (away_runs, home_runs) in sandlot.season(seed, 3, rules, style).finals {
-    away = line(season[number], league_odds, :away)
-    home = line(season[number], league_odds, :home)
+  season = sandlot.season(seed, 3, rules, style)
+  league_odds = Odds(rules, habits.learn(season.games))
+  for number, (away_runs, home_runs) in season.finals {
+    away = line(season.games[number], league_odds, :away)
+    home = line(season.games[number], league_odds, :home)
     var reached = 500_000
     for index, step in home {
       expect step.before == reached
@@ -38,7 +38,7 @@ test "a game that's still going is never shown as decided" {
 }
 
 test "having time for another inning helps the team that's behind" {
-  season = sandlot.played(1, 20, style: sandlot.Style { time_limit: 0.5 })
+  season = sandlot.season(1, 20, style: sandlot.Style { time_limit: 0.5 }).games
   league_odds = Odds(sandlot.youth_rules, habits.learn(season))
   steps =
     season.flat_map(game => line(game, league_odds, :home)).filter(step => step.cause is :continued)
@@ -51,10 +51,10 @@ test "an announcement is one step, with no `continued` step before it or anywher
   small: sandlot.SmallRules,
 ) {
   rules = small.rules()
-  rows = sandlot.season(seed, 4, rules, sandlot.hurried).csv.lines()
-  season = sandlot.played(seed, 4, rules, sandlot.hurried)
-  league_odds = Odds(rules, habits.learn(season))
-  for game in season {
+  season = sandlot.season(seed, 4, rules, sandlot.hurried)
+  rows = season.csv.lines()
+  league_odds = Odds(rules, habits.learn(season.games))
+  for game in season.games {
     steps = line(game, league_odds, :home)
     written = rows.filter(row => row.starts_with("{game.id},"))
     expect steps
@@ -74,10 +74,10 @@ test "up to its announcement, a game has the line that it would have had with no
   small: sandlot.SmallRules,
 ) {
   rules = small.rules()
-  rows = sandlot.season(seed, 4, rules, sandlot.hurried).csv.lines()
-  season = sandlot.played(seed, 4, rules, sandlot.hurried)
-  league_odds = Odds(rules, habits.learn(season))
-  for game in season {
+  season = sandlot.season(seed, 4, rules, sandlot.hurried)
+  rows = season.csv.lines()
+  league_odds = Odds(rules, habits.learn(season.games))
+  for game in season.games {
     written = rows.filter(row => row.starts_with("{game.id},"))
     index = written.find_where(row => row.contains("last_inning")) else continue
     text = "{rows[0]}\n{written[..=index].join("\n").replace("last_inning", "called")}\n"

@@ -26,9 +26,9 @@ test "the winning play scored the run that passed the losers, in a separate umpi
   seed: u64,
   small: sandlot.SmallRules,
 ) {
-  rules = small.rules()
-  game = sandlot.played(seed, 1, rules, sandlot.hurried)[0]
-  kept = sandlot.season(seed, 1, rules, sandlot.hurried).line_scores[0]
+  season = sandlot.season(seed, 1, small.rules(), sandlot.hurried)
+  game = season.games[0]
+  kept = season.line_scores[0]
 
   // This follows the game a run at a time, and notes each one that breaks a tie.
   var totals = [0, 0], go_ahead: (HalfInning, Int)? = none
