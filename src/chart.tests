@@ -2,7 +2,7 @@ import ./habits
 import ./league { Score }
 import ./odds { Odds }
 import ./sandlot { youth_rules }
-import ./scorer
+import ./scorer { Halves, announced, called, homer, strikeouts }
 import ./tables
 
 fn chart_of(season: [Game], side: Side, rules: league.Rules = youth_rules) -> (Text, List<Step>) {
@@ -341,18 +341,14 @@ test "just the announced games have a mark, at the announcement and clear of oth
 
 test "a mark at either end or in the middle is clear of the axis, the result and the heading" {
   rules = league.Rules { innings: 6 }
-  homers = "g,A,B,1,bottom,home_run,0,,1\n".repeat(200)
-  outs = [1, 2, 3].map(count => "g,A,B,1,top,strikeout,{count},,0\n").join("")
-  last = "g,A,B,,,last_inning,,,\n"
-  top_homer = "g,A,B,1,top,home_run,0,,1\n"
-  (rows, index) = each(
-    (outs + homers + last, 203),
-    (outs + last + outs.replace("top", "bottom"), 3),
-    (top_homer + last + top_homer.repeat(200) + "g,A,B,,,called,,,\n", 1),
+  homers = List.filled(200, homer[0])
+  (game, index): (Halves, Int) = each(
+    ([strikeouts, homers + announced], 203),
+    ([strikeouts, announced + strikeouts], 3),
+    ([homer + announced + homers + called], 1),
   )
 
-  text = "{scorer.header}\n{rows}"
-  season = scorer.read(text, rules)
+  season = scorer.read(scorer.write([game], "A,B"), rules)
   expect_mark(chart_of(season, each(Side.all), rules).0, index)
 }
 
@@ -472,11 +468,7 @@ test "either team's chart and table have the same winning play, and a tie's have
 }
 
 fn chart_won_by(name: Str) -> Text {
-  text = """
-    {scorer.header},batter
-    g,A,B,1,top,home_run,0,,1,{name}
-    g,A,B,,,called,,,,
-    """
+  text = scorer.write([[[scorer.row("home_run,0,,1", name)] + called]], "A,B")
   chart_of(scorer.read(text, youth_rules), :home).0
 }
 

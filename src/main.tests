@@ -1,6 +1,9 @@
 // These tests run the real main on a simulated machine.
 import server/scenarios { CommandResult, read_file, run_command, start_command, write_file }
-import ./scorer { header, not_utf8 }
+import ./scorer {
+  Halves, announced, called, grand_slam, header, homer, not_utf8, row, rows, strikeouts,
+  three_run_double, walks,
+}
 
 const two_games = """
   {header},batter,pitcher,fielder
@@ -100,18 +103,10 @@ test "the visitors' chart tells the game from their side" with scenarios {
 
 test "going on where games are often called is a step of its own, and can get a caption"
     with scenarios {
-  first_inning = ["top,home_run,0,,1"]
-    + ["top", "bottom"].flat_map(half => [1, 2, 3].map(outs => "{half},strikeout,{outs},,0"))
-  var text = "{header}\n"
-  for game in 1..=20 {
-    for row in first_inning { text.add("{game},Otters,Herons,1,{row}\n") }
-    if game == 1 { text.add("1,Otters,Herons,2,top,walk,0,1,0\n") }
-    text.add("{game},Otters,Herons,,,called,,,\n")
-  }
-
+  first_inning: Halves = [homer + strikeouts, strikeouts]
+  went_on = first_inning + [walks[..1] + called]
   with_tool(() => {
-    write_file("league.json", `{"innings": 6}`)
-    write_file("plays.csv", text)
+    write_league(`{"innings": 6}`, [went_on] + List.filled(19, first_inning + [called]))
     listing = run_command("plays -r league.json plays.csv --game 1").stdout
     expect listing.lines()[8].words().list().join(" ").starts_with("top 2 (play goes on) 1 0 ")
     words = words_on(run_command("chart -r league.json plays.csv --game 1").stdout)
@@ -123,20 +118,11 @@ test "going on where games are often called is a step of its own, and can get a 
 test "stopping a game that's out of reach doesn't put a close one at risk of being called"
     with scenarios {
   // Under a cap of 1, the Otters' two runs can't be matched in the one inning that's left.
-  var text = "{header}\n"
-  for (game, innings) in [("lopsided", 2), ("close", 3)] {
-    for inning in 1..=innings {
-      outs = [1, 2, 3].map(count => "strikeout,{count},,0")
-      top: List<Text> = if game == "lopsided" or inning == 1 { ["home_run,0,,1"] } else { outs }
-      for row in top { text.add("{game},Otters,Herons,{inning},top,{row}\n") }
-      for row in outs { text.add("{game},Otters,Herons,{inning},bottom,{row}\n") }
-    }
-  }
-
+  lopsided: Halves = [homer, strikeouts, homer, strikeouts, called]
+  close: Halves = [homer] + List.filled(5, strikeouts)
   with_tool(() => {
-    write_file("league.json", `{"innings": 3, "run_cap": 1}`)
-    write_file("plays.csv", text + "lopsided,Otters,Herons,,,called,,,\n")
-    listing = run_command("plays -r league.json plays.csv --game close").stdout
+    write_league(`{"innings": 3, "run_cap": 1}`, [lopsided, close])
+    listing = run_command("plays -r league.json plays.csv --game 2").stdout
     expect listing.ends_with(
       "Otters 1, Herons 0 (3 innings)\nWinning play: home run in the top of the 1st\n"
     )
@@ -161,21 +147,19 @@ test "a wrong record exits with 1, and a wrong file with 2" with scenarios {
 }
 
 test "a wrong record in any game stops every command, and nothing is saved" with scenarios {
-  (rows, message) = each(
+  (half, message) = each(
     (
-      ["triple,0,1,0"],
+      rows(["triple,0,1,0"]),
       "2: a double leaves nobody on first, and a triple nobody on first or second",
     ),
     (
-      ["triple,0,3,0", "strikeout,1,3,0", "strikeout,2,3,0", "flyout,3,,1"],
+      rows(["triple,0,3,0", "strikeout,1,3,0", "strikeout,2,3,0", "flyout,3,,1"]),
       "5: no run scores when the batter makes the third out",
     ),
   )
 
   with_tool(() => {
-    game =
-      rows.map(row => "g3,Otters,Herons,1,top,{row}\n").join("") + "g3,Otters,Herons,,,called,,,\n"
-    write_file("more.csv", "{header}\n{game}")
+    write_file("more.csv", scorer.write([[half + called]]))
     command = each("games", "plays --game g1", "chart --game g1")
     expect run_command("{command} -r league.json plays.csv more.csv -o saved")
       == refused(1, "more.csv:{message}")
@@ -228,40 +212,10 @@ test "a reader that goes away ends the tool with 141" with scenarios {
   })
 }
 
-const strikeouts: List<Text> = ["strikeout,1,,0", "strikeout,2,,0", "strikeout,3,,0"]
-const walks: List<Text> = ["walk,0,1,0", "walk,0,12,0", "walk,0,123,0"]
-const homer: List<Text> = ["home_run,0,,1"]
-const grand_slam: List<Text> = walks + ["home_run,0,,4"]
-const three_run_double: List<Text> = walks + ["double,0,2,3"]
-const announced: List<Text> = ["last_inning,,,"]
-const called: List<Text> = ["called,,,"]
-
-// Saves the rules and the games, each of which is a list of the plays in each half-inning. An
-// umpire's row that ends in blanks has its inning and half blank too. A play may end with its
-// batter and runner, and the file has their columns only if one does.
-fn write_league(rules: Str, season: List<List<List<Text>>>, teams: Str = "Otters,Herons") {
-  has_names = season.any(halves => halves.any(rows => rows.any(row => row.count(",") > 3)))
-  columns: Str = if has_names {
-    "play,outs,bases,runs,batter,runner"
-  } else {
-    "play,outs,bases,runs"
-  }
-
-  var text = "game,away,home,inning,half,{columns}\n"
-  for game, halves in season {
-    for half, rows in halves {
-      place = "{half / 2 + 1},{["top", "bottom"][half % 2]}"
-      for row in rows {
-        cells = row + ",".repeat(columns.count(",") - row.count(","))
-        text.add(
-          "{game + 1},{teams},{if row.ends_with(",,,") { "," } else { place[..] }},{cells}\n"
-        )
-      }
-    }
-  }
-
+// Saves the rules as league.json, and the games as plays.csv.
+fn write_league(rules: Str, season: [Halves], teams: Str = "Otters,Herons") {
   write_file("league.json", rules)
-  write_file("plays.csv", text)
+  write_file("plays.csv", scorer.write(season, teams))
 }
 
 test "every command stops the score at the winning run, and shows the play as written"
@@ -289,8 +243,7 @@ test "every command stops the score at the winning run, and shows the play as wr
       """
 
     // With two out, the double is a large enough swing to get a caption.
-    late: List<Text> =
-      strikeouts[..2] + ["walk,2,1,0", "walk,2,12,0", "walk,2,123,0", "double,2,2,3"]
+    late = strikeouts[..2] + rows(["walk,2,1,0", "walk,2,12,0", "walk,2,123,0", "double,2,2,3"])
     write_league(`{"innings": 1}`, [[strikeouts, late]])
     words = words_on(run_command("chart -r league.json plays.csv --game 1").stdout)
     expect words.starts_with("Herons 1, Otters 0|")
@@ -304,10 +257,10 @@ test "every command stops the score at the winning run, and shows the play as wr
 test "only a home run wins a walk-off by more than a run" with scenarios {
   with_tool(() => {
     write_league(`{"innings": 1}`, [
-      [homer + strikeouts, walks + ["triple,0,3,3"]],
+      [homer + strikeouts, walks + [row("triple,0,3,3")]],
       [homer + strikeouts, grand_slam],
-      [homer + strikeouts, walks + ["error,0,,4"]],
-      [strikeouts, strikeouts, strikeouts, walks + ["wild_pitch,0,3,2"]],
+      [homer + strikeouts, walks + [row("error,0,,4")]],
+      [strikeouts, strikeouts, strikeouts, walks + [row("wild_pitch,0,3,2")]],
     ])
     expect run_command("games -r league.json plays.csv").stdout == """
       Game  Teams             Final score         Ending
@@ -357,7 +310,7 @@ test "the cap still holds on a game's last play" with scenarios {
 }
 
 test "every run counts on a play that doesn't end the game" with scenarios {
-  rally = three_run_double + ["strikeout,1,2,0", "strikeout,2,2,0", "strikeout,3,2,0"]
+  rally = three_run_double + rows(["strikeout,1,2,0", "strikeout,2,2,0", "strikeout,3,2,0"])
   with_tool(() => {
     write_league(`{"innings": 2, "mercy": [{"lead": 2, "after_inning": 2}]}`, [
       [strikeouts, strikeouts, rally, strikeouts],
@@ -374,7 +327,7 @@ test "every run counts on a play that doesn't end the game" with scenarios {
 
 test "a walk-off's row has to account for the runners whose runs don't count" with scenarios {
   with_tool(() => {
-    write_league(`{"innings": 1}`, [[strikeouts, walks + ["double,0,23,1"]]])
+    write_league(`{"innings": 1}`, [[strikeouts, walks + [row("double,0,23,1")]]])
     expect run_command("games -r league.json plays.csv")
       == refused(1, "plays.csv:8: a player in this play isn't out, on base or home")
   })
@@ -394,10 +347,10 @@ test "an announced inning is the last, and a tie stands" with scenarios {
   with_tool(() => {
     write_league(`{"innings": 6}`, [
       [homer + strikeouts, strikeouts, announced + strikeouts, strikeouts],
-      [strikeouts, homer + strikeouts, ["last_inning,0,,0"] + strikeouts],
+      [strikeouts, homer + strikeouts, [row("last_inning,0,,0")] + strikeouts],
       [strikeouts, strikeouts, strikeouts, announced + three_run_double],
       [strikeouts, strikeouts, announced + strikeouts, strikeouts],
-      [strikeouts, homer + homer + homer + ["walk,0,1,0", "last_inning,0,1,0"]],
+      [strikeouts, homer + homer + homer + rows(["walk,0,1,0", "last_inning,0,1,0"])],
       [homer + strikeouts, strikeouts, announced + strikeouts[..1] + called],
     ])
     expect run_command("games -r league.json plays.csv").stdout == """
@@ -439,11 +392,16 @@ test "an inning that's announced after its first play keeps its cap, in both hal
 }
 
 test "an extra inning can be announced, and keeps its starting runners" with scenarios {
-  stranded = [1, 2, 3].map(outs => "strikeout,{outs},2,0")
-  one_run: List<Text> = ["single,0,1,1"] + [1, 2, 3].map(outs => "strikeout,{outs},1,0")
+  stranded = [1, 2, 3].map(outs => row("strikeout,{outs},2,0"))
+  one_run = [row("single,0,1,1")] + [1, 2, 3].map(outs => row("strikeout,{outs},1,0"))
   with_tool(() => {
     write_league(`{"innings": 1, "run_cap": 2, "extra_innings": 3, "extra_innings_bases": "2"}`, [
-      [strikeouts, strikeouts, ["last_inning,0,2,0", "home_run,0,,2"], ["home_run,0,,2"]],
+      [
+        strikeouts,
+        strikeouts,
+        rows(["last_inning,0,2,0", "home_run,0,,2"]),
+        [row("home_run,0,,2")],
+      ],
       [strikeouts, announced + strikeouts],
       [strikeouts, strikeouts, stranded, stranded, one_run, stranded],
     ])
@@ -461,10 +419,8 @@ test "an announcement in the inning that just ended, or a second one, is refused
     with scenarios {
   with_tool(() => {
     write_league(`{"innings": 6}`, [
-      [homer + strikeouts, strikeouts, announced + strikeouts, strikeouts],
+      [homer + strikeouts, strikeouts + [row("last_inning,,,")], strikeouts, strikeouts],
     ])
-    text = read_file("plays.csv") else panic("it was written")
-    write_file("plays.csv", text.replace(",,last_inning", "1,bottom,last_inning"))
     expect run_command("games -r league.json plays.csv") == refused(
       1,
       "plays.csv:9: a `last_inning` row can't add runs or differ from where the next play would start, in the top of the 2nd. Add any missing plays, or leave its cells blank",
@@ -487,7 +443,7 @@ test "plays shows an announcement, and allows for one before it's made" with sce
         strikeouts,
         strikeouts,
         announced + strikeouts,
-        walks + ["triple,0,3,3"],
+        walks + [row("triple,0,3,3")],
       ],
       [homer + strikeouts, strikeouts, announced + strikeouts, strikeouts],
       [strikeouts, homer + strikeouts, announced + strikeouts],
@@ -531,7 +487,7 @@ test "plays shows an announcement, and allows for one before it's made" with sce
 }
 
 // In the first, the announcement ends the game. In the second, it comes in the middle of a half.
-const announced_during: List<List<List<Text>>> = [
+const announced_during: List<Halves> = [
   [strikeouts, homer + strikeouts, strikeouts, announced],
   [homer + strikeouts, strikeouts, strikeouts[..1] + announced + strikeouts[1..], strikeouts],
 ]
@@ -597,11 +553,11 @@ test "the chart marks an announcement, and gives no figure for a half with no pl
 }
 
 // The Otters lead, are caught, and then go ahead for good on Theo's triple.
-const seesaw: List<List<Text>> = [
-  ["home_run,0,,1,Maya,"] + strikeouts,
-  ["home_run,0,,1,Luca,"] + strikeouts,
-  ["walk,0,1,0,Zoe,", "triple,0,3,1,Theo,", "home_run,0,,2,Ava,"] + strikeouts,
-  ["walk,0,1,0,Owen,", "home_run,0,,2,Ivy,"] + strikeouts,
+const seesaw: Halves = [
+  [row("home_run,0,,1", "Maya")] + strikeouts,
+  [row("home_run,0,,1", "Luca")] + strikeouts,
+  [row("walk,0,1,0", "Zoe"), row("triple,0,3,1", "Theo"), row("home_run,0,,2", "Ava")] + strikeouts,
+  [row("walk,0,1,0", "Owen"), row("home_run,0,,2", "Ivy")] + strikeouts,
 ]
 
 test "the winning play is the one that took the lead for good, and needn't be the last"
@@ -642,7 +598,12 @@ test "the winning play's line is the same for the team that lost" with scenarios
     write_league(`{"innings": 1}`, [
       [
         strikeouts,
-        ["walk,0,1,0,Owen,", "walk,0,12,0,Ivy,", "walk,0,123,0,Luca,", "walk,0,123,1,Mary Jo,"],
+        [
+          row("walk,0,1,0", "Owen"),
+          row("walk,0,12,0", "Ivy"),
+          row("walk,0,123,0", "Luca"),
+          row("walk,0,123,1", "Mary Jo"),
+        ],
       ],
     ])
     expect run_command("plays -r league.json plays.csv --game 1 --team Otters").stdout == """
@@ -666,8 +627,12 @@ test "a called game has a winning play, and a steal is its runner's" with scenar
   with_tool(() => {
     write_league(`{"innings": 6}`, [
       [
-        ["triple,0,3,0,Maya,", "steal,0,,1,Theo,Maya", "home_run,0,,1,Theo,"] + strikeouts,
-        ["home_run,0,,1,Luca,"] + called,
+        [
+          row("triple,0,3,0", "Maya"),
+          row("steal,0,,1", "Theo", runner: "Maya"),
+          row("home_run,0,,1", "Theo"),
+        ] + strikeouts,
+        [row("home_run,0,,1", "Luca")] + called,
       ],
     ])
     expect run_command("plays -r league.json plays.csv --game 1").stdout == """
@@ -693,10 +658,10 @@ test "a run past the cap takes no lead, and a game that's out of time has a winn
   with_tool(() => {
     write_league(`{"innings": 3, "run_cap": 2}`, [
       [
-        ["walk,0,1,0,Zoe,", "home_run,0,,2,Maya,"],
-        ["walk,0,1,0,Owen,", "walk,0,12,0,Ivy,", "home_run,0,,3,Luca,"],
+        [row("walk,0,1,0", "Zoe"), row("home_run,0,,2", "Maya")],
+        [row("walk,0,1,0", "Owen"), row("walk,0,12,0", "Ivy"), row("home_run,0,,3", "Luca")],
         strikeouts,
-        ["triple,0,3,0,Noah,", "double,0,2,1,Ruby,"] + announced,
+        [row("triple,0,3,0", "Noah"), row("double,0,2,1", "Ruby")] + announced,
       ],
     ])
     expect run_command("plays -r league.json plays.csv --game 1").stdout == """
@@ -724,10 +689,10 @@ test "a game's first play can win it by the mercy rule, in records with no names
   with_tool(() => {
     write_league(`{"innings": 6, "mercy": [{"lead": 3, "after_inning": 1}]}`, [
       [
-        homer + [
+        homer + rows([
           "walk,0,1,0", "triple,0,3,1", "single,0,1,1", "strikeout,1,1,0", "strikeout,2,1,0",
           "strikeout,3,,0",
-        ],
+        ]),
         strikeouts,
       ],
     ])
@@ -757,8 +722,9 @@ test "a winning hit with no batter's name isn't credited to its runner" with sce
       [
         strikeouts,
         strikeouts,
-        ["single,0,1,1,Maya,", "strikeout,1,1,0", "strikeout,2,1,0", "strikeout,3,,0"],
-        ["double,0,2,1,Luca,", "single,0,1,1,,Luca"],
+        [row("single,0,1,1", "Maya")]
+          + rows(["strikeout,1,1,0", "strikeout,2,1,0", "strikeout,3,,0"]),
+        [row("double,0,2,1", "Luca"), row("single,0,1,1", runner: "Luca")],
       ],
     ])
     expect run_command("plays -r league.json plays.csv --game 1").stdout == """
@@ -786,7 +752,7 @@ test "a winning hit with no batter's name isn't credited to its runner" with sce
 test "a tie has no winning play" with scenarios {
   with_tool(() => {
     write_league(`{"innings": 1, "extra_innings": 0}`, [
-      [["home_run,0,,1,Maya,"] + strikeouts, ["home_run,0,,1,Luca,"] + strikeouts],
+      [[row("home_run,0,,1", "Maya")] + strikeouts, [row("home_run,0,,1", "Luca")] + strikeouts],
     ])
     expect run_command("plays -r league.json plays.csv --game 1").stdout == """
       Inning    Play       Outs  Bases  Otters  Herons  Herons win
@@ -815,15 +781,18 @@ test "the chart has the winning play under its subtitle" with scenarios {
 }
 
 // The Comets win this in the bottom of the 1st.
-const luca_singles: List<List<Text>> = [strikeouts, ["triple,0,3,0,Owen,", "single,0,1,1,Luca,"]]
+const luca_singles: Halves = [
+  strikeouts,
+  [row("triple,0,3,0", "Owen"), row("single,0,1,1", "Luca")],
+]
 
 test "a direction mark after a pasted name isn't shown, and needn't be typed" with scenarios {
   with_tool(() => {
-    write_league(`{"innings": 1}`, [luca_singles], "Foxes,Comets")
+    text = scorer.write([luca_singles], "Foxes,Comets")
+    write_file("plays.csv", text)
     choice = "-r league.json plays.csv --game 1 --team Comets"
     unmarked_chart = run_command("chart {choice}").stdout
 
-    text = read_file("plays.csv") else panic("it was written")
     marked = text.replace("Comets", "Comets\u{200e}").replace("Luca", "Luca\u{200e}")
     write_file("plays.csv", marked)
     expect run_command("plays {choice}").stdout == """
@@ -992,8 +961,7 @@ test "just the rows at fault are listed, as far as the records can be followed" 
 test "a game and a team can be given as the records have them, with their odd spaces"
     with scenarios {
   with_tool(() => {
-    write_league(`{"innings": 1}`, [luca_singles], "Red\u{a0}Foxes,Comets")
-    text = read_file("plays.csv") else panic("it was written")
+    text = scorer.write([luca_singles], "Red\u{a0}Foxes,Comets")
     write_file("plays.csv", text.replace("\n1,", "\nMay  3,"))
     choice = "--game 'May  3 ' --team 'red\u{a0}foxes\u{200f}'"
     expect run_command("plays -r league.json plays.csv {choice}").stdout == """
@@ -1057,8 +1025,13 @@ test "a home run counts when a runner is out on it, and so do all its runs on a 
   with_tool(() => {
     write_league(`{"innings": 1}`, [
       [
-        ["walk,0,1,0,Zoe,", "home_run,1,,1,Maya,"] + strikeouts[1..],
-        ["single,0,1,0,Owen,", "walk,0,12,0,Ivy,", "single,0,123,0,Beck,", "home_run,1,,3,Luca,"],
+        [row("walk,0,1,0", "Zoe"), row("home_run,1,,1", "Maya")] + strikeouts[1..],
+        [
+          row("single,0,1,0", "Owen"),
+          row("walk,0,12,0", "Ivy"),
+          row("single,0,123,0", "Beck"),
+          row("home_run,1,,3", "Luca"),
+        ],
       ],
     ])
     expect run_command("plays -r league.json plays.csv --game 1").stdout == """
@@ -1079,21 +1052,24 @@ test "a home run counts when a runner is out on it, and so do all its runs on a 
     words = words_on(run_command("chart -r league.json plays.csv --game 1").stdout)
     expect words.contains("|Luca hits a home run.|A runner is out.|3 runs score.|")
 
-    write_league(`{"innings": 1, "run_cap": 2}`, [[strikeouts, walks + ["home_run,1,,3"]]])
+    write_league(`{"innings": 1, "run_cap": 2}`, [[strikeouts, walks + [row("home_run,1,,3")]]])
     expect run_command("games -r league.json plays.csv").stdout.contains("Herons 2, Otters 0")
   })
 }
 
 test "a home run that makes the third out, scores no run or leaves a runner on is told so"
     with scenarios {
-  (rows, message) = each(
-    (strikeouts[..2] + ["walk,2,1,0", "home_run,3,,1"], "5: a home run can't make the third out"),
-    (walks[..1] + ["home_run,2,,0"], "3: a home run scores at least one run"),
-    (walks[..1] + ["home_run,0,3,1"], "3: a home run leaves nobody on base"),
+  (half, message) = each(
+    (
+      strikeouts[..2] + rows(["walk,2,1,0", "home_run,3,,1"]),
+      "5: a home run can't make the third out",
+    ),
+    (walks[..1] + [row("home_run,2,,0")], "3: a home run scores at least one run"),
+    (walks[..1] + [row("home_run,0,3,1")], "3: a home run leaves nobody on base"),
   )
 
   with_tool(() => {
-    write_league(`{"innings": 1}`, [[rows + called]])
+    write_league(`{"innings": 1}`, [[half + called]])
     expect run_command("games -r league.json plays.csv") == refused(1, "plays.csv:{message}")
   })
 }

@@ -1,6 +1,6 @@
 import ./games { Game }
 import ./sandlot { youth_rules }
-import ./scorer
+import ./scorer { walks }
 
 fn odds_for(season: [Game], rules: Rules = youth_rules) -> Odds {
   Odds(rules, habits.learn(season))
@@ -152,12 +152,9 @@ test "the hope of an open inning keeps a team alive that the cap would have beat
 test "a grand slam or a triple play moves no chance of winning by more than a few points" {
   (other_games, most) = each((0, 60_000), (12, 25_000))
   others = sandlot.season(5, other_games).games
-  header = "{scorer.header}\n"
-  walks = ["1", "12", "123"].map(bases => "g,A,B,1,top,walk,0,{bases},0\n").join("")
-  fluke = "g,A,B,1,top,{each("home_run,0,,4", "groundout,3,,0")}\n"
-  called = "g,A,B,,,called,,,\n"
-  [before, after] = [header + walks + called, header + walks + fluke + called].map(text => {
-    odds_for(others + scorer.read(text, youth_rules))
+  fluke = scorer.row(each("home_run,0,,4", "groundout,3,,0"))
+  [before, after] = [walks, walks + [fluke]].map(half => {
+    odds_for(others + scorer.read(scorer.write([[half + scorer.called]]), youth_rules))
   }) else panic("there are two")
 
   for diamond in plays.all_diamonds() {
