@@ -1,6 +1,5 @@
-import ./habits
 import ./league { HalfInning, Score, Situation }
-import ./odds { Odds }
+import ./odds { odds_for }
 import ./plays { Bases, Diamond, Move }
 import ./sandlot { youth_rules }
 
@@ -117,7 +116,7 @@ test "the largest swings come first, and a play that changes nothing gets no cap
 test "both teams' charts get the same captions, on the largest swings" (seed: u64) {
   season =
     sandlot.season(seed, 1, style: each(sandlot.Style { time_limit: 0.3 }, sandlot.hurried)).games
-  league_odds = Odds(youth_rules, habits.learn(season))
+  league_odds = odds_for(season)
   steps = story.line(season[0], league_odds, :home)
   captions = choose(steps, :home)
   expect captions == choose(story.line(season[0], league_odds, :away), :away)

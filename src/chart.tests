@@ -1,51 +1,16 @@
-import ./habits
 import ./league { Score }
-import ./odds { Odds }
+import ./odds { odds_for }
+import ./picture {
+  between, card_tops, extent, jump_xs, labels, measured_letters, measured_width, number, page_width,
+  row_of, text_y,
+}
 import ./sandlot { youth_rules }
 import ./scorer { Halves, announced, called, homer, strikeouts }
 import ./tables
 
 fn chart_of(season: [Game], side: Side, rules: league.Rules = youth_rules) -> (Text, List<Step>) {
-  steps = story.line(season[0], Odds(rules, habits.learn(season)), side)
+  steps = story.line(season[0], odds_for(season, rules), side)
   (draw(season[0], side, steps, season), steps)
-}
-
-fn between(text: Str, before: Str, after: Str) -> Str {
-  (text.cut_text(before).1 else panic("it's missing")).cut_text(after).0
-}
-
-fn number(text: Str) -> F64 { text.to_float() else panic("that isn't a number") }
-
-// Returns where the text element that says `words` is, down the page.
-fn text_y(svg: Str, words: Str) -> F64 {
-  element =
-    svg.lines().first_where(row => row.ends_with(">{words}</text>")) else panic("it's missing")
-  number(between(element, " y='", "'"))
-}
-
-data Label { x: F64, y: F64, size: F64, anchor: Text, color: Text, text: Text }
-
-fn labels(svg: Str) -> List<Label> {
-  svg.lines().filter(row => row.starts_with("<text")).map(row => Label {
-    x: number(between(row, " x='", "'")),
-    y: number(between(row, " y='", "'")),
-    size: number(between(row, "font-size='", "'")),
-    anchor: between(row, "text-anchor='", "'"),
-    color: between(row, "fill='", "'"),
-    text: between(row, "'>", "</text>"),
-  })
-}
-
-// Returns the labels that are level with the one that says `words`, from left to right.
-fn row_of(svg: Str, words: Str) -> List<Label> {
-  y = text_y(svg, words)
-  labels(svg).filter(item => item.y == y).sorted_by(item => item.x)
-}
-
-// Returns how far across the page the line jumps for each step.
-fn jump_xs(svg: Str) -> List<F64> {
-  commands = between(svg, "id='line' d='", "'").split('H').list()
-  commands[1..commands.size - 1].map(command => number(command.cut('V').0))
 }
 
 test "the drawn line has every step, and ends at the final score's result" (seed: u64, side: Side) {
@@ -247,9 +212,7 @@ test "a name can't add markup, or a character that XML forbids" {
 test "each caption is written out, and marks its own swing" (seed: u64, side: Side) {
   (svg, steps) = chart_of(sandlot.season(seed, 1).games, side)
   jumps = between(svg, "id='line' d='", "'")
-  texts =
-    svg.lines().filter(row => row.starts_with("<text")).map(row => between(row, "'>", "</text>"))
-  prose = texts.join(" ").replace("&#39;", "'")
+  prose = labels(svg).map(item => item.text).join(" ").replace("&#39;", "'")
 
   chosen = captions.choose(steps, side).sorted_by(caption => caption.index)
   marks = svg.lines().filter(row => row.contains("class='swing'"))
@@ -265,48 +228,6 @@ test "cards stay on the page, and never overlap" (slots: [u8; 5]) {
   lefts = spread(slots.sorted().map(slot => 150.0 + F64(slot) * 950.0 / 255.0), 1200.0)
   expect lefts[0] >= 36.0 and lefts[4] + card_width <= 1164.0
   for place in 1..5 { expect lefts[place] > lefts[place - 1] + card_width }
-}
-
-// Letters as they're drawn in Arial Bold or what stands in for it, by their width in ems.
-const measured_letters: List<(Text, F64)> = [
-  ("il.", 0.278),
-  ("ft-", 0.333),
-  ("r", 0.389),
-  ("10aesé", 0.556),
-  ("bdghnopuLб", 0.611),
-  ("BRUД", 0.722),
-  ("GOwÖ", 0.778),
-  ("M", 0.833),
-  ("Ф", 0.854),
-  ("m", 0.889),
-  ("Wœ", 0.944),
-  ("Æ—龍", 1.0),
-  ("Щ\u{fffd}", 1.025),
-  ("Љ", 1.094),
-  ("س", 1.221),
-  ("⚾🦦", 1.248),
-]
-
-fn measured_width(item: Label) -> F64 {
-  var ems = 0.0
-  for c in item.text.chars {
-    ems += measured_letters.first_where(entry => entry.0.contains("{c}"))?.1 else 0.611
-  }
-
-  ems * item.size
-}
-
-// Returns a label's left, right, top and bottom, with room for any letter's height.
-fn extent(item: Label) -> (F64, F64, F64, F64) {
-  width = measured_width(item)
-  left = item.x
-    - width * match item.anchor {
-      "start" => 0.0
-      "middle" => 0.5
-      else => 1.0
-    }
-
-  (left, left + width, item.y - item.size, item.y + item.size / 4.0)
 }
 
 fn expect_mark(svg: Str, index: Int) {
@@ -365,8 +286,6 @@ fn chart_between(away: Str, home: Str, side: Side = :home) -> Text {
   text = sandlot.season(1, 1, rules).csv.replace("Otters,Herons", "{away},{home}")
   chart_of(scorer.read(text, rules), side, rules).0
 }
-
-fn page_width(svg: Str) -> F64 { number(between(svg, " width='", "'")) }
 
 fn expect_whole_names(svg: Str, names: [Str; 2]) {
   final = row_of(svg, "Final").last() else panic("it's missing")
@@ -432,11 +351,6 @@ test "names that fit beside the usual plot don't move it" {
   svg = chart_between(name, "Herons")
   expect page_width(svg) == 1200.0 and svg.contains("id='line' d='M150 ")
   expect row_of(svg, name)[0].x == 138.0
-}
-
-// Returns how far down the page each card starts.
-fn card_tops(svg: Str) -> List<F64> {
-  svg.lines().filter(row => row.contains("rx='6'")).map(row => number(between(row, " y='", "'")))
 }
 
 fn expect_winning_line(svg: Str, words: Str) {

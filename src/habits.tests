@@ -1,8 +1,8 @@
 import ./league { Rules, Situation }
+import ./plays { grand_slam }
 import ./sandlot
 
 const loaded = Diamond { outs: 1, bases: 7 }
-const grand_slam = Move { outs: 0, bases: 0, runs: 4 }
 const forced_run = Move { outs: 0, bases: 7, runs: 1 }
 
 // Returns the chance of `move` with one out and the bases loaded, after these sightings.
@@ -26,8 +26,7 @@ fn shift(before: Weights, after: Weights) -> F64 {
 fn possible_sightings(diamond: Diamond) -> List<Sighting> {
   var found = List<Sighting>()
   for kind in Kind.all {
-    for number in 0..160 {
-      move = Move { outs: number / 40, bases: number % 8, runs: number / 8 % 5 }
+    for move in plays.all_moves() {
       if diamond.impossibility(kind, move) is none { found.push(Sighting { diamond, kind, move }) }
     }
   }

@@ -1,6 +1,6 @@
+import ./plays { grand_slam }
 import ./sandlot { youth_rules }
 
-const grand_slam = Move { outs: 0, bases: 0, runs: 4 }
 const last_out = Move { outs: 1, bases: 0, runs: 0 }
 
 // The bases are loaded, with two out.

@@ -1,5 +1,6 @@
 // These tests run the real main on a simulated machine.
 import server/scenarios { CommandResult, read_file, run_command, start_command, write_file }
+import ./picture { words_on }
 import ./scorer {
   Halves, announced, called, grand_slam, header, homer, not_utf8, row, rows, strikeouts,
   three_run_double, walks,
@@ -73,12 +74,6 @@ test "chart prints or saves a picture, and never overwrites an input" with scena
     expect run_command("{command} --team Foxes -o g1.svg").exit_code == 2
     expect read_file("g1.svg") == printed
   })
-}
-
-// Returns all that a chart says, in the order that it's drawn.
-fn words_on(svg: Str) -> Text {
-  texts = svg.lines().filter(row => row.starts_with("<text"))
-  texts.map(row => row.cut('>').1?.trim_suffix("</text>") else "").join("|")
 }
 
 // These are the chances that `plays` prints for the same team.

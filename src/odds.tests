@@ -2,7 +2,7 @@ import ./games { Game }
 import ./sandlot { youth_rules }
 import ./scorer { walks }
 
-fn odds_for(season: [Game], rules: Rules = youth_rules) -> Odds {
+pub fn odds_for(season: [Game], rules: Rules = youth_rules) -> Odds {
   Odds(rules, habits.learn(season))
 }
 

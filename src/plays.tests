@@ -1,3 +1,5 @@
+pub const grand_slam = Move { outs: 0, bases: 0, runs: 4 }
+
 fn bases(text: Str) -> Bases { parse_bases(text) else panic("those aren't bases") }
 
 fn judge(
@@ -10,6 +12,11 @@ fn judge(
 ) -> Impossibility? {
   move = Move { outs, bases: bases(after), runs }
   Diamond { outs: outs_before, bases: bases(before) }.impossibility(kind, move)
+}
+
+// Lists every move that a row can have, whether or not it's possible.
+pub fn all_moves() -> List<Move> {
+  List.filled_by(160, index => Move { outs: index / 40, bases: index % 8, runs: index / 8 % 5 })
 }
 
 test "ordinary and odd plays are allowed" {
@@ -41,8 +48,7 @@ test "each impossible play gets its own reason" {
 test "a home run is refused only for a reason that's true of it" {
   diamond = each(all_diamonds())
   players = runners(diamond.bases) + 1
-  for number in 0..160 {
-    move = Move { outs: number / 40, bases: number % 8, runs: number / 8 % 5 }
+  for move in all_moves() {
     listed = move.outs + runners(move.bases) + move.runs
     why = diamond.impossibility(:home_run, move) else continue
     is_true = match why {
@@ -174,8 +180,7 @@ test "a play is accepted just when its players can have run that way" {
   kind = each(Kind.all)
   for diamond in all_diamonds() {
     possible = possible_moves(diamond, kind)
-    for number in 0..160 {
-      move = Move { outs: number / 40, bases: number % 8, runs: number / 8 % 5 }
+    for move in all_moves() {
       is_accepted = diamond.impossibility(kind, move) is none
       expect (diamond, move, is_accepted) == (diamond, move, possible.has(move))
     }

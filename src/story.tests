@@ -1,4 +1,4 @@
-import ./habits
+import ./odds { odds_for }
 import ./sandlot
 import ./scorer
 
@@ -9,7 +9,7 @@ test "both teams' lines run unbroken from even to the result" (
   rules = small.rules()
   style = each(sandlot.Style { time_limit: 0.3 }, sandlot.hurried)
   season = sandlot.season(seed, 3, rules, style)
-  league_odds = Odds(rules, habits.learn(season.games))
+  league_odds = odds_for(season.games, rules)
   for number, (away_runs, home_runs) in season.finals {
     away = line(season.games[number], league_odds, :away)
     home = line(season.games[number], league_odds, :home)
@@ -39,7 +39,7 @@ test "a game that's still going is never shown as decided" {
 
 test "having time for another inning helps the team that's behind" {
   season = sandlot.season(1, 20, style: sandlot.Style { time_limit: 0.5 }).games
-  league_odds = Odds(sandlot.youth_rules, habits.learn(season))
+  league_odds = odds_for(season)
   steps =
     season.flat_map(game => line(game, league_odds, :home)).filter(step => step.cause is :continued)
   expect steps.size > 0
@@ -53,7 +53,7 @@ test "an announcement is one step, with no `continued` step before it or anywher
   rules = small.rules()
   season = sandlot.season(seed, 4, rules, sandlot.hurried)
   rows = season.csv.lines()
-  league_odds = Odds(rules, habits.learn(season.games))
+  league_odds = odds_for(season.games, rules)
   for game in season.games {
     steps = line(game, league_odds, :home)
     written = rows.filter(row => row.starts_with("{game.id},"))
@@ -76,7 +76,7 @@ test "up to its announcement, a game has the line that it would have had with no
   rules = small.rules()
   season = sandlot.season(seed, 4, rules, sandlot.hurried)
   rows = season.csv.lines()
-  league_odds = Odds(rules, habits.learn(season.games))
+  league_odds = odds_for(season.games, rules)
   for game in season.games {
     written = rows.filter(row => row.starts_with("{game.id},"))
     index = written.find_where(row => row.contains("last_inning")) else continue
