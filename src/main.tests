@@ -1,4 +1,5 @@
-// These tests run the real main on a simulated machine.
+// These tests run the real main on a simulated machine, and try its commands, options and exit
+// codes. Those in end_to_end/ do the same for one topic each, with the helpers from here.
 import server/scenarios { CommandResult, read_file, run_command, start_command, write_file }
 import ./picture { words_on }
 import ./scorer {
@@ -6,7 +7,7 @@ import ./scorer {
   three_run_double, walks,
 }
 
-const two_games = """
+pub const two_games = """
   {header},batter,pitcher,fielder
   g1,Otters,Herons,1,top,strikeout,1,,0,Ana,Pia,
   g1,Otters,Herons,1,top,error,1,1,0,Bo,Pia,Fin
@@ -17,12 +18,19 @@ const two_games = """
 
   """
 
-fn with_tool(scene: fn()) {
+// Runs the scene on a machine that has `two_games` as plays.csv, in a league of one inning.
+pub fn with_tool(scene: fn()) {
   files = [("league.json", `{"innings": 1}`), ("plays.csv", two_games)]
   scenarios.run(main, autostart: false, files: files.map(x => (x.0, x.1.bytes)), scene)
 }
 
-fn refused(exit_code: u8, message: Str) -> CommandResult {
+// Saves the rules as league.json, and the games as plays.csv.
+pub fn write_league(rules: Str, season: [Halves], teams: Str = "Otters,Herons") {
+  write_file("league.json", rules)
+  write_file("plays.csv", scorer.write(season, teams))
+}
+
+pub fn refused(exit_code: u8, message: Str) -> CommandResult {
   CommandResult { exit_code, stderr: "swing: {message}\n" }
 }
 
@@ -96,6 +104,50 @@ test "the visitors' chart tells the game from their side" with scenarios {
   })
 }
 
+test "the line score tells apart two teams whose names begin alike" with scenarios {
+  teams = "Springfield 10U Blue,Springfield 10U Gold"
+  with_tool(() => {
+    write_league(`{"innings": 1}`, [[strikeouts, three_run_double]], teams)
+    expect run_command("chart -r league.json plays.csv --game 1 --out game.svg") == CommandResult {}
+    words = words_on(read_file("game.svg") else panic("it wasn't saved"))
+    expect words.contains("|1st|0|1|Final|Springfield 10U Blue|0|Springfield 10U Gold|1|")
+  })
+}
+
+test "a wrong record exits with 1, and a wrong file with 2" with scenarios {
+  with_tool(() => {
+    write_file("wrong.csv", two_games.replace("error,1,1,0", "error,1,1,1"))
+    expect run_command("games -r league.json wrong.csv") == refused(
+      1,
+      "wrong.csv:3: the outs, bases and runs add up to more players than were in the play",
+    )
+    expect run_command("games -r league.json x") == refused(2, `"x": no such file or folder`)
+    write_file("wrong.json", `{"innings": 0}`)
+    expect run_command("games -r wrong.json plays.csv")
+      == refused(2, `wrong.json: "innings": must be 1 to 99`)
+    expect run_command("chart -r league.json plays.csv").exit_code == 2
+    expect run_command("--help").stdout.contains("usage")
+  })
+}
+
+test "no command passes a record's control characters on to the terminal" with scenarios {
+  with_tool(() => {
+    write_file("plays.csv", two_games.replace(each("Otters", "g2", "Dee"), "\u{1b}[2J\u{7}"))
+    command = each("games", "plays --game g1", "chart --game g1", "plays --game g1 --team Foxes")
+    ran = run_command("{command} -r league.json plays.csv")
+    printed = ran.stdout + ran.stderr
+    expect not printed.is_empty() and printed.bytes.all(byte => byte >= ' ' or byte == '\n')
+  })
+}
+
+test "a reader that goes away ends the tool with 141" with scenarios {
+  with_tool(() => {
+    process = start_command("games -r league.json plays.csv")
+    process.close_output()
+    expect process.wait_for_exit(1m) == 141
+  })
+}
+
 test "going on where games are often called is a step of its own, and can get a caption"
     with scenarios {
   first_inning: Halves = [homer + strikeouts, strikeouts]
@@ -122,22 +174,6 @@ test "stopping a game that's out of reach doesn't put a close one at risk of bei
       "Otters 1, Herons 0 (3 innings)\nWinning play: home run in the top of the 1st\n"
     )
     expect not listing.contains("play goes on")
-  })
-}
-
-test "a wrong record exits with 1, and a wrong file with 2" with scenarios {
-  with_tool(() => {
-    write_file("wrong.csv", two_games.replace("error,1,1,0", "error,1,1,1"))
-    expect run_command("games -r league.json wrong.csv") == refused(
-      1,
-      "wrong.csv:3: the outs, bases and runs add up to more players than were in the play",
-    )
-    expect run_command("games -r league.json x") == refused(2, `"x": no such file or folder`)
-    write_file("wrong.json", `{"innings": 0}`)
-    expect run_command("games -r wrong.json plays.csv")
-      == refused(2, `wrong.json: "innings": must be 1 to 99`)
-    expect run_command("chart -r league.json plays.csv").exit_code == 2
-    expect run_command("--help").stdout.contains("usage")
   })
 }
 
@@ -189,152 +225,11 @@ test "whatever byte of the records is damaged, a refusal exits with 1 and gives 
   })
 }
 
-test "no command passes a record's control characters on to the terminal" with scenarios {
-  with_tool(() => {
-    write_file("plays.csv", two_games.replace(each("Otters", "g2", "Dee"), "\u{1b}[2J\u{7}"))
-    command = each("games", "plays --game g1", "chart --game g1", "plays --game g1 --team Foxes")
-    ran = run_command("{command} -r league.json plays.csv")
-    printed = ran.stdout + ran.stderr
-    expect not printed.is_empty() and printed.bytes.all(byte => byte >= ' ' or byte == '\n')
-  })
-}
-
-test "a reader that goes away ends the tool with 141" with scenarios {
-  with_tool(() => {
-    process = start_command("games -r league.json plays.csv")
-    process.close_output()
-    expect process.wait_for_exit(1m) == 141
-  })
-}
-
-// Saves the rules as league.json, and the games as plays.csv.
-fn write_league(rules: Str, season: [Halves], teams: Str = "Otters,Herons") {
-  write_file("league.json", rules)
-  write_file("plays.csv", scorer.write(season, teams))
-}
-
-test "every command stops the score at the winning run, and shows the play as written"
-    with scenarios {
-  with_tool(() => {
-    write_league(`{"innings": 1}`, [[strikeouts, three_run_double]])
-    expect run_command("games -r league.json plays.csv").stdout == """
-      Game  Teams             Final score         Ending
-      1     Otters at Herons  Herons 1, Otters 0  walk-off in the 1st
-
-      """
-    expect run_command("plays -r league.json plays.csv --game 1").stdout == """
-      Inning    Play       Outs  Bases  Otters  Herons  Herons win
-      top 1     strikeout     1              0       0         61%
-      top 1     strikeout     2              0       0         70%
-      top 1     strikeout     3              0       0         74%
-      bottom 1  walk          0      1       0       0         84%
-      bottom 1  walk          0     12       0       0         92%
-      bottom 1  walk          0    123       0       0         98%
-      bottom 1  double        0      2       0       1        100%
-
-      Herons 1, Otters 0 (walk-off in the 1st)
-      Winning play: double in the bottom of the 1st
-
-      """
-
-    // With two out, the double is a large enough swing to get a caption.
-    late = strikeouts[..2] + rows(["walk,2,1,0", "walk,2,12,0", "walk,2,123,0", "double,2,2,3"])
-    write_league(`{"innings": 1}`, [[strikeouts, late]])
-    words = words_on(run_command("chart -r league.json plays.csv --game 1").stdout)
-    expect words.starts_with("Herons 1, Otters 0|")
-    expect words.contains("|1st|0|1|Final|Otters|0|Herons|1|")
-    expect words.contains(
-      "|Bottom of the 1st, up 1–0|A double.|A run scores.|It&#39;s a walk-off!|"
-    )
-  })
-}
-
-test "only a home run wins a walk-off by more than a run" with scenarios {
-  with_tool(() => {
-    write_league(`{"innings": 1}`, [
-      [homer + strikeouts, walks + [row("triple,0,3,3")]],
-      [homer + strikeouts, grand_slam],
-      [homer + strikeouts, walks + [row("error,0,,4")]],
-      [strikeouts, strikeouts, strikeouts, walks + [row("wild_pitch,0,3,2")]],
-    ])
-    expect run_command("games -r league.json plays.csv").stdout == """
-      Game  Teams             Final score         Ending
-      1     Otters at Herons  Herons 2, Otters 1  walk-off in the 1st
-      2     Otters at Herons  Herons 4, Otters 1  walk-off in the 1st
-      3     Otters at Herons  Herons 2, Otters 1  walk-off in the 1st
-      4     Otters at Herons  Herons 1, Otters 0  walk-off in the 2nd
-
-      """
-  })
-}
-
-test "only a home run takes the home team past the mercy rule's lead" with scenarios {
-  rules =
-    `{"innings": 6, "mercy": [{"lead": 3, "after_inning": 1}, {"lead": 2, "after_inning": 2}]}`
-  with_tool(() => {
-    write_league(rules, [
-      [strikeouts, homer + three_run_double],
-      [strikeouts, homer + strikeouts, strikeouts, three_run_double],
-      [strikeouts, homer + strikeouts, strikeouts, grand_slam],
-    ])
-    expect run_command("games -r league.json plays.csv").stdout == """
-      Game  Teams             Final score         Ending
-      1     Otters at Herons  Herons 3, Otters 0  mercy rule in the 1st
-      2     Otters at Herons  Herons 2, Otters 0  mercy rule in the 2nd
-      3     Otters at Herons  Herons 5, Otters 0  mercy rule in the 2nd
-
-      """
-  })
-}
-
-test "the cap still holds on a game's last play" with scenarios {
-  with_tool(() => {
-    write_league(`{"innings": 1, "run_cap": 2, "extra_innings": 0}`, [
-      [strikeouts, grand_slam],
-      [strikeouts, three_run_double],
-      [homer + homer, three_run_double],
-    ])
-    expect run_command("games -r league.json plays.csv").stdout == """
-      Game  Teams             Final score         Ending
-      1     Otters at Herons  Herons 2, Otters 0  walk-off in the 1st
-      2     Otters at Herons  Herons 1, Otters 0  walk-off in the 1st
-      3     Otters at Herons  Otters 2, Herons 2  1 inning
-
-      """
-  })
-}
-
-test "every run counts on a play that doesn't end the game" with scenarios {
-  rally = three_run_double + rows(["strikeout,1,2,0", "strikeout,2,2,0", "strikeout,3,2,0"])
-  with_tool(() => {
-    write_league(`{"innings": 2, "mercy": [{"lead": 2, "after_inning": 2}]}`, [
-      [strikeouts, strikeouts, rally, strikeouts],
-      [strikeouts, rally, strikeouts],
-    ])
-    expect run_command("games -r league.json plays.csv").stdout == """
-      Game  Teams             Final score         Ending
-      1     Otters at Herons  Otters 3, Herons 0  2 innings
-      2     Otters at Herons  Herons 3, Otters 0  2 innings
-
-      """
-  })
-}
-
 test "a walk-off's row has to account for the runners whose runs don't count" with scenarios {
   with_tool(() => {
     write_league(`{"innings": 1}`, [[strikeouts, walks + [row("double,0,23,1")]]])
     expect run_command("games -r league.json plays.csv")
       == refused(1, "plays.csv:8: a player in this play isn't out, on base or home")
-  })
-}
-
-test "the line score tells apart two teams whose names begin alike" with scenarios {
-  teams = "Springfield 10U Blue,Springfield 10U Gold"
-  with_tool(() => {
-    write_league(`{"innings": 1}`, [[strikeouts, three_run_double]], teams)
-    expect run_command("chart -r league.json plays.csv --game 1 --out game.svg") == CommandResult {}
-    words = words_on(read_file("game.svg") else panic("it wasn't saved"))
-    expect words.contains("|1st|0|1|Final|Springfield 10U Blue|0|Springfield 10U Gold|1|")
   })
 }
 
@@ -1012,43 +907,6 @@ test "spacing never changes which game or team is meant, and capitals matter onl
     expect run_command("{command} -g '{typed.around("May", "3")}' -t '{team}'") == plain
     expect run_command("{command} -g '{typed.around("MAY", "3")}'")
       == refused(2, "there's no game `MAY 3`. `swing games` lists them")
-  })
-}
-
-test "a home run counts when a runner is out on it, and so do all its runs on a walk-off"
-    with scenarios {
-  with_tool(() => {
-    write_league(`{"innings": 1}`, [
-      [
-        [row("walk,0,1,0", "Zoe"), row("home_run,1,,1", "Maya")] + strikeouts[1..],
-        [
-          row("single,0,1,0", "Owen"),
-          row("walk,0,12,0", "Ivy"),
-          row("single,0,123,0", "Beck"),
-          row("home_run,1,,3", "Luca"),
-        ],
-      ],
-    ])
-    expect run_command("plays -r league.json plays.csv --game 1").stdout == """
-      Inning    Play       Outs  Bases  Otters  Herons  Herons win
-      top 1     walk          0      1       0       0         40%
-      top 1     home run      1              1       0         38%
-      top 1     strikeout     2              1       0         43%
-      top 1     strikeout     3              1       0         47%
-      bottom 1  single        0      1       1       0         62%
-      bottom 1  walk          0     12       1       0         77%
-      bottom 1  single        0    123       1       0         89%
-      bottom 1  home run      1              1       3        100%
-
-      Herons 3, Otters 1 (walk-off in the 1st)
-      Winning play: home run by Luca in the bottom of the 1st
-
-      """
-    words = words_on(run_command("chart -r league.json plays.csv --game 1").stdout)
-    expect words.contains("|Luca hits a home run.|A runner is out.|3 runs score.|")
-
-    write_league(`{"innings": 1, "run_cap": 2}`, [[strikeouts, walks + [row("home_run,1,,3")]]])
-    expect run_command("games -r league.json plays.csv").stdout.contains("Herons 2, Otters 0")
   })
 }
 
