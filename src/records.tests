@@ -19,11 +19,23 @@ fn problems(text: Str) -> List<Text> {
   []
 }
 
+// --- Columns and cells ---
+
 test "a game is read with its players" {
   [game] = read_text(header + walk_off) else panic("there's one game")
   expect game.final_score() == "Herons 1, Otters 0"
   expect game.plays[3].players == Players { batter: "Dee, Jr." }
   expect game.plays[2].move.outs == 2
+}
+
+test "each name is read from its own column" {
+  text = """
+    fielder,pitcher,runner,batter,{scorer.header}
+    Fin,Pia,Ray,Bea,g1,Otters,Herons,1,top,walk,0,1,0
+    ,,,,g1,Otters,Herons,,,called,,,
+    """
+  expect read_text(text)[0].plays[0].players
+    == Players { batter: "Bea", runner: "Ray", pitcher: "Pia", fielder: "Fin" }
 }
 
 test "a spreadsheet's capitals, spaces, line endings and empty rows are accepted" {
@@ -73,6 +85,14 @@ test "a column that's read can't be there twice" {
   expect problems(text)[0].starts_with("a.csv:1: two columns ")
 }
 
+test "a file that isn't a table of plays is refused" {
+  expect problems("game,away\n") == ["a.csv:1: there's no column named `home`"]
+  expect problems("") == ["a.csv:1: there's no column named `game`"]
+  expect problems(header + "g1,Otters\n")[0].starts_with("a.csv:2: ")
+  expect problems(header + walk_off.replace(`"`, ""))
+    == ["a.csv:5: a row has a different number of cells than the header"]
+}
+
 test "each bad cell is named, with its line" {
   (good, bad, message) = each(
     ("1,top,walk", "0,top,walk", "`inning` starts at 1"),
@@ -91,33 +111,18 @@ test "each bad cell is named, with its line" {
   expect problems(header + walk_off.replace(good, bad)) == ["a.csv:3: {message}"]
 }
 
-test "a game needs an id, and a play before it's called" {
-  expect problems(header + walk_off.replace("g1", ""))
-    == [2, 3, 4, 5].map(line => "a.csv:{line}: `game` is blank")
-  expect problems(header + "g1,Otters,Herons,,,called,,,,\n")
-    == ["a.csv:2: a game can't be called before its first play"]
-}
-
-test "a `called` row can't bring in runs, or be in an inning that the plays never reached" {
-  homer = "g1,Otters,Herons,1,top,home_run,0,,1,Ana\n"
-  called = each("g1,Otters,Herons,,,called,,,2,\n", "g1,Otters,Herons,5,bottom,called,,,,\n")
-  [problem] = problems(header + homer + called) else panic("it should have one problem")
-  expect problem.starts_with("a.csv:3: a `called` row ")
-}
-
 test "an unknown play gets the list of known ones" {
   expect problems(header + walk_off.replace("walk", "stroll"))[0].contains("one of single, double,")
 }
 
-test "the first problem of every game is reported" {
-  unfinished = "g2,Otters,Herons,1,top,walk,0,1,0,Ana\n"
-  alone = "g3,Otters,otters,1,top,walk,0,1,0,Ana\n"
-  expect problems(header + walk_off + walk_off + unfinished + alone) == [
-    "a.csv:6: the game was already over, at 0-1",
-    "a.csv:11: `away` and `home` must name two different teams",
-    "a.csv:10: the game isn't over. If it was stopped here, add a row whose play is `called`",
-  ]
+test "damaged records are read or refused, and never panic" (position: u16, new_byte: u8?) {
+  var input = copy (header + walk_off).bytes
+  index = Int(position) % input.size
+  if new_byte is some(byte) { input[index] = byte } else { input.truncate(index) }
+  _ = problems(input.utf8_lossy())
 }
+
+// --- Games ---
 
 test "a game's rows may be mixed with another's, and go on in the next file" {
   rows = walk_off.lines()
@@ -128,14 +133,21 @@ test "a game's rows may be mixed with another's, and go on in the next file" {
   expect season[0].plays == read_text(header + walk_off)[0].plays
 }
 
-test "each name is read from its own column" {
-  text = """
-    fielder,pitcher,runner,batter,{scorer.header}
-    Fin,Pia,Ray,Bea,g1,Otters,Herons,1,top,walk,0,1,0
-    ,,,,g1,Otters,Herons,,,called,,,
-    """
-  expect read_text(text)[0].plays[0].players
-    == Players { batter: "Bea", runner: "Ray", pitcher: "Pia", fielder: "Fin" }
+test "a game needs an id, and a play before it's called" {
+  expect problems(header + walk_off.replace("g1", ""))
+    == [2, 3, 4, 5].map(line => "a.csv:{line}: `game` is blank")
+  expect problems(header + "g1,Otters,Herons,,,called,,,,\n")
+    == ["a.csv:2: a game can't be called before its first play"]
+}
+
+test "the first problem of every game is reported" {
+  unfinished = "g2,Otters,Herons,1,top,walk,0,1,0,Ana\n"
+  alone = "g3,Otters,otters,1,top,walk,0,1,0,Ana\n"
+  expect problems(header + walk_off + walk_off + unfinished + alone) == [
+    "a.csv:6: the game was already over, at 0-1",
+    "a.csv:11: `away` and `home` must name two different teams",
+    "a.csv:10: the game isn't over. If it was stopped here, add a row whose play is `called`",
+  ]
 }
 
 test "a game is refused if any half-inning's last play is lost or repeated" (
@@ -156,6 +168,51 @@ test "a game is refused if any half-inning's last play is lost or repeated" (
   }
 }
 
+// A game that's read without a problem has ended each half-inning just where the other umpire did.
+test "games end as an independent umpire ends them" (seed: u64, small: sandlot.SmallRules) {
+  style = each(sandlot.Style { time_limit: 0.2 }, sandlot.hurried)
+  season = sandlot.season(seed, 4, small.rules(), style)
+  expect season.games.map(game => (Int(game.score.away), Int(game.score.home))) == season.finals
+}
+
+// --- The umpire's rows ---
+
+// A made-up game, for an umpire's row to be put into. `rows` start with the header, and `places`
+// has each one's inning, half, outs, bases and runs.
+data Sample { rows: List<Text>, places: List<List<Text>> }
+
+fn Sample.new(seed: u64, rules: Rules) -> Sample {
+  rows = sandlot.season(seed, 1, rules).csv.lines().map(row => "{row}")
+  places = rows.map(row => [3, 4, 6, 7, 8].map(column => "{row.split(',').list()[column]}"))
+  Sample { rows, places }
+}
+
+// Returns the place of the row at `index`, or of the last row if there aren't that many.
+fn Sample.place_near(self, index: Int) -> List<Text> { @places[min(index, @places.size - 1)] }
+
+// Returns the records as far as the row at `last`, and then `more`.
+fn Sample.cut_after(self, last: Int, more: Str) -> Text { "{@rows[..=last].join("\n")}\n{more}" }
+
+// Returns the place with just the chosen cells filled in.
+fn partly(place: [Text], is_filled: [Bool; 5]) -> List<Text> {
+  List.filled_by(5, at => if is_filled[at] { place[at] } else { "" })
+}
+
+fn umpire_row(play: Str, said: [Text]) -> Text {
+  "1,Otters,Herons,{said[0]},{said[1]},{play},{said[2..].join(",")},,,,\n"
+}
+
+fn is_true_of(said: [Text], truth: [Text]) -> Bool {
+  [0, 1, 2, 3, 4].all(at => said[at] == "" or said[at] == truth[at])
+}
+
+test "a `called` row can't bring in runs, or be in an inning that the plays never reached" {
+  homer = "g1,Otters,Herons,1,top,home_run,0,,1,Ana\n"
+  called = each("g1,Otters,Herons,,,called,,,2,\n", "g1,Otters,Herons,5,bottom,called,,,,\n")
+  [problem] = problems(header + homer + called) else panic("it should have one problem")
+  expect problem.starts_with("a.csv:3: a `called` row ")
+}
+
 // The row takes some of its cells from a later play, as if the plays between them were lost.
 test "a `called` row is accepted just when all that it says is true of the game" (
   seed: u64,
@@ -163,27 +220,21 @@ test "a `called` row is accepted just when all that it says is true of the game"
   is_filled: [Bool; 5],
 ) {
   rules = Rules { innings: 2, run_cap: 3, extra_innings: 0 }
-  rows = sandlot.season(seed, 1, rules).csv.lines()
-
-  // Each has a row's inning, half, outs, bases and runs.
-  cells = rows.map(row => [3, 4, 6, 7, 8].map(column => "{row.split(',').list()[column]}"))
-  for last in 1..rows.size - 1 {
-    later = cells[min(last + Int(lost % 8), rows.size - 1)]
-    said = List.filled_by(5, place => if is_filled[place] { later[place] } else { "" })
-    called = "1,Otters,Herons,{said[0]},{said[1]},called,{said[2..].join(",")},,,,"
-    text = "{rows[..last + 1].join("\n")}\n{called}\n"
+  game = Sample(seed, rules)
+  for last in 1..game.rows.size - 1 {
+    said = partly(game.place_near(last + Int(lost % 8)), is_filled)
+    row = umpire_row("called", said)
 
     // Between half-innings, the game is as much in the next one as in the last.
-    var truths: List<List<Text>> = [cells[last][..4] + ["0"]]
-    if cells[last + 1][1] != cells[last][1] { truths.push(cells[last + 1][..2] + ["0", "", "0"]) }
-    is_true =
-      truths.any(truth => [0, 1, 2, 3, 4].all(at => said[at] == "" or said[at] == truth[at]))
+    (here, next) = (game.places[last], game.places[last + 1])
+    is_true = is_true_of(said, here[..4] + ["0"])
+      or (next[1] != here[1] and is_true_of(said, next[..2] + ["0", "", "0"]))
 
-    refused_at = scorer.read(text, rules).map(_ => 0) catch e {
+    refused_at = scorer.read(game.cut_after(last, row), rules).map(_ => 0) catch e {
       e.problems.map(problem => Int(problem.line))
     }
 
-    expect (called, refused_at) == (called, [if is_true { 0 } else { last + 2 }])
+    expect (row, refused_at) == (row, [if is_true { 0 } else { last + 2 }])
   }
 }
 
@@ -207,49 +258,22 @@ test "a `last_inning` row is accepted just when all that it says is true of the 
   is_filled: [Bool; 5],
 ) {
   rules = Rules { innings: 3, run_cap: 3, extra_innings: 1, extra_innings_bases: "2" }
-  rows = sandlot.season(seed, 1, rules).csv.lines()
-
-  // Each has a row's inning, half, outs, bases and runs.
-  cells = rows.map(row => [3, 4, 6, 7, 8].map(column => "{row.split(',').list()[column]}"))
-  for last in 1..rows.size - 1 {
-    next = cells[last + 1]
-    truth: List<Text> = if next[1] == cells[last][1] {
-      cells[last][..4] + ["0"]
+  game = Sample(seed, rules)
+  for last in 1..game.rows.size - 1 {
+    (here, next) = (game.places[last], game.places[last + 1])
+    truth: List<Text> = if next[1] == here[1] {
+      here[..4] + ["0"]
     } else {
       next[..2] + ["0", if next[0] == "4" { "2" } else { "" }, "0"]
     }
 
-    source = if shift % 4 == 3 { truth } else { cells[min(last + Int(shift % 4), rows.size - 1)] }
-    said = List.filled_by(5, place => if is_filled[place] { source[place] } else { "" })
-    row = "1,Otters,Herons,{said[0]},{said[1]},last_inning,{said[2..].join(",")},,,,"
-    text = "{rows[..last + 1].join("\n")}\n{row}\n1,Otters,Herons,,,called,,,,,,,\n"
+    source = if shift % 4 == 3 { truth } else { game.place_near(last + Int(shift % 4)) }
+    said = partly(source, is_filled)
+    row = umpire_row("last_inning", said)
+    text = game.cut_after(last, row + umpire_row("called", List.filled(5, "")))
 
     // The `called` row may be refused, since the announcement can end the game.
     is_refused = scorer.read(text, rules).is_empty() catch e { e.problems[0].line == last + 2 }
-
-    expect (row, is_refused)
-      == (row, [0, 1, 2, 3, 4].any(at => said[at] != "" and said[at] != truth[at]))
+    expect (row, is_refused) == (row, not is_true_of(said, truth))
   }
-}
-
-test "a file that isn't a table of plays is refused" {
-  expect problems("game,away\n") == ["a.csv:1: there's no column named `home`"]
-  expect problems("") == ["a.csv:1: there's no column named `game`"]
-  expect problems(header + "g1,Otters\n")[0].starts_with("a.csv:2: ")
-  expect problems(header + walk_off.replace(`"`, ""))
-    == ["a.csv:5: a row has a different number of cells than the header"]
-}
-
-test "damaged records are read or refused, and never panic" (position: u16, new_byte: u8?) {
-  var input = copy (header + walk_off).bytes
-  index = Int(position) % input.size
-  if new_byte is some(byte) { input[index] = byte } else { input.truncate(index) }
-  _ = problems(input.utf8_lossy())
-}
-
-// A game that's read without a problem has ended each half-inning just where the other umpire did.
-test "games end as an independent umpire ends them" (seed: u64, small: sandlot.SmallRules) {
-  style = each(sandlot.Style { time_limit: 0.2 }, sandlot.hurried)
-  season = sandlot.season(seed, 4, small.rules(), style)
-  expect season.games.map(game => (Int(game.score.away), Int(game.score.home))) == season.finals
 }
