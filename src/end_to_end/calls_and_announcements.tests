@@ -12,6 +12,22 @@ const announced_during: List<Halves> = [
   [homer + strikeouts, strikeouts, strikeouts[..1] + announced + strikeouts[1..], strikeouts],
 ]
 
+test "between halves, a `called` row may give the half that ended or the one that's next"
+    with scenarios {
+  with_tool(() => {
+    write_league(`{"innings": 6}`, [
+      [homer + strikeouts + [row("called,3,,0")]],
+      [homer + strikeouts, [row("called,0,,0")]],
+    ])
+    expect run_command("games -r league.json plays.csv").stdout == """
+      Game  Teams             Final score         Ending
+      1     Otters at Herons  Otters 1, Herons 0  called in the 1st
+      2     Otters at Herons  Otters 1, Herons 0  called in the 1st
+
+      """
+  })
+}
+
 test "going on where games are often called is a step of its own, and can get a caption"
     with scenarios {
   first_inning: Halves = [homer + strikeouts, strikeouts]

@@ -147,3 +147,37 @@ test "a home run counts when a runner is out on it, and so do all its runs on a 
     expect run_command("games -r league.json plays.csv").stdout.contains("Herons 2, Otters 0")
   })
 }
+
+test "the cap is lifted from the inning that the rules give" with scenarios {
+  with_tool(() => {
+    write_league(`{"innings": 2, "run_cap": 2, "uncapped_from": 2}`, [
+      [grand_slam, strikeouts, grand_slam + strikeouts, grand_slam + strikeouts],
+    ])
+    expect run_command("games -r league.json plays.csv").stdout == """
+      Game  Teams             Final score         Ending
+      1     Otters at Herons  Otters 6, Herons 4  2 innings
+
+      """
+  })
+}
+
+test "a game that's out of reach goes on, and isn't shown as decided until it ends" with scenarios {
+  with_tool(() => {
+    write_league(`{"innings": 2, "run_cap": 1}`, [[homer, strikeouts, homer, strikeouts]])
+    expect run_command("plays -r league.json plays.csv --game 1").stdout == """
+      Inning    Play       Outs  Bases  Otters  Herons  Herons win
+      top 1     home run      0              1       0         29%
+      bottom 1  strikeout     1              1       0         23%
+      bottom 1  strikeout     2              1       0         17%
+      bottom 1  strikeout     3              1       0         12%
+      top 2     home run      0              2       0         <1%
+      bottom 2  strikeout     1              2       0         <1%
+      bottom 2  strikeout     2              2       0         <1%
+      bottom 2  strikeout     3              2       0          0%
+
+      Otters 2, Herons 0 (2 innings)
+      Winning play: home run in the top of the 1st
+
+      """
+  })
+}

@@ -1,7 +1,7 @@
 // Tests that direction marks and odd spaces change no name, through the whole program.
 import server/scenarios { CommandResult, read_file, run_command, write_file }
 import /src/main { refused, two_games, with_tool }
-import /src/scorer { Halves, called, header, row, strikeouts }
+import /src/scorer { Halves, header, row, strikeouts }
 
 // The Comets win this in the bottom of the 1st.
 const luca_singles: Halves = [

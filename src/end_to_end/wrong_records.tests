@@ -58,6 +58,31 @@ test "a home run that makes the third out, scores no run or leaves a runner on i
   })
 }
 
+test "an unfinished game is blamed at its last row, in whichever file that is" with scenarios {
+  with_tool(() => {
+    write_file("league.json", `{"innings": 6}`)
+    write_file(
+      "plays.csv",
+      """
+        {header}
+        1,Otters,Herons,1,top,walk,0,1,0
+
+        """,
+    )
+    write_file(
+      "more.csv",
+      """
+        {header}
+        1,Otters,Herons,1,top,steal,0,2,0
+        2,Foxes,Comets,1,top,walk,0,1,0
+        2,Foxes,Comets,,,called,,,
+
+        """,
+    )
+    expect blamed("plays.csv more.csv") == ["more.csv:2"]
+  })
+}
+
 test "each row with a blank `game` is listed, and the right row after it isn't" with scenarios {
   with_tool(() => {
     write_file(
@@ -79,6 +104,31 @@ test "each row with a blank `game` is listed, and the right row after it isn't" 
         """,
     )
     expect blamed("plays.csv") == ["plays.csv:3", "plays.csv:6", "plays.csv:9"]
+  })
+}
+
+test "a row with a blank `game` is listed in a later file too" with scenarios {
+  with_tool(() => {
+    write_file("league.json", `{"innings": 6}`)
+    write_file(
+      "plays.csv",
+      """
+        {header}
+        1,Otters,Herons,1,top,walk,0,1,0
+        ,Otters,Herons,1,top,walk,0,12,0
+
+        """,
+    )
+    write_file(
+      "more.csv",
+      """
+        {header}
+        1,Otters,Herons,1,top,walk,0,123,0
+        ,Otters,Herons,,,called,,,
+
+        """,
+    )
+    expect blamed("plays.csv more.csv") == ["plays.csv:3", "more.csv:3"]
   })
 }
 
