@@ -9,6 +9,7 @@ import ./habits
 import ./league { Rules, Side }
 import ./odds { Odds }
 import ./records
+import ./sheets
 import ./story { Step }
 import ./tables
 
@@ -45,24 +46,17 @@ fn read_rules(file: cli.File) -> Rules {
   json.decode_strict<Rules>(text) catch e { fail BadInput { message: "{file.text()}: {e}" } }
 }
 
-fn read_season(files: [cli.File], rules: Rules) -> List<Game> {
-  var texts = List<records.File>()
-  for file in files {
-    decoded = records.File.decode(file.text(), io.read(file.path()))
-    is_last = decoded.bad_line is not none  // Reading stops there, so no later file is opened.
-    texts.push(decoded)
-    if is_last { break }
-  }
-
-  records.read(texts, rules)
+fn read_season(named: [cli.File], rules: Rules) -> List<Game> {
+  files = sheets.open_all(named, file => sheets.File.decode(file.text(), io.read(file.path())))
+  records.read(files, rules)
 }
 
 // Learns from the whole season, and returns the chosen team's line in the chosen game.
 fn follow(season: [Game], rules: Rules, choice: Choice) -> (Game, Side, List<Step>) {
-  id = records.as_cell(choice.game)
+  id = sheets.as_cell(choice.game)
   game = season.first_where(each_game => each_game.id == id)
     else fail BadInput { message: "there's no game `{id}`. `swing games` lists them" }
-  side = game.teams.side_of(records.as_cell(choice.team else game.teams.home)) else fail BadInput {
+  side = game.teams.side_of(sheets.as_cell(choice.team else game.teams.home)) else fail BadInput {
     message: "--team must be {game.teams.away} or {game.teams.home} in this game",
   }
 

@@ -1,66 +1,26 @@
-// Reads play records, which are CSV files with a row for each play.
-import csv
+// Judges the rows of the play records, to get every game or else a list of problems.
 import unicode
 import ./games { Call, Entry, Game, Players, Refusal, Scorebook, Teams }
 import ./league { HalfInning, Rules, Side }
 import ./plays { Bases, Kind, OutsMade, PlayRuns }
-
-const required_columns: List<Text> = [
-  "game", "away", "home", "inning", "half", "play", "outs", "bases", "runs",
-]
-
-const name_columns: List<Text> = ["batter", "runner", "pitcher", "fielder"]
-
-// `bad_line` is the first line that isn't UTF-8. Only the rows that end before it are read.
-pub data File { name: Text, text: Text, bad_line: Int? = none }
-pub data Problem { file: Text, line: Int, message: Text }
+import ./sheets { File, Problem, Row }
 
 // Has the first problem in each game, as far as the records can be followed, so that a scorer can
 // mend them all at once.
 pub data Unreadable { problems: List<Problem> }
-
-pub fn Problem.text(self) -> Text { "{@file}:{@line}: {@message}" }
-
-pub fn File.decode(name: Str, bytes: [u8]) -> File {
-  claim (result.bad_line is none) == (bytes.utf8() is not none)
-
-  if bytes.utf8() is some(text) { return File { name, text } }
-
-  index = bytes.split('\n').list().find_where(line => line.utf8() is none)
-    else panic("no character has a line break in it")
-  File { name, text: bytes.utf8_lossy(), bad_line: index + 1 }
-}
 
 data BadRow { message: Text }
 
 // A game's rows so far. `file` and `line` say where the latest was.
 type Draft { teams: Teams, book: Scorebook, file: Text, line: Int, is_refused: Bool = false }
 
-data Row { columns: [Text], cells: [Text] } where columns.size == cells.size
-
-// Drops the invisible direction marks that come with pasted text.
-fn without_marks(text: Str) -> Text {
-  text.replace("\u{200e}", "").replace("\u{200f}", "").replace("\u{61c}", "")
-}
-
-fn single_spaced(text: Str) -> Text { unicode.words(text).join(" ") }
-
-// Returns what a cell with this text reads as, so that a typed name can be compared with one.
-pub fn as_cell(text: Str) -> Text { single_spaced(without_marks(text)) }
-
-// A column that the file lacks reads as blank.
-fn cell(row: Row, column: Str) -> Text {
-  index = row.columns.find_where(name => name == column) else return ""
-  single_spaced(row.cells[index])
-}
-
 fn number(row: Row, column: Str) -> Int {
-  cell(row, column).parse_digits(10) else fail BadRow { message: "`{column}` must be a number" }
+  row.cell(column).parse_digits(10) else fail BadRow { message: "`{column}` must be a number" }
 }
 
 // Accepts "Fielder's choice" as well as "fielders_choice".
 fn play_name(row: Row) -> Text {
-  cell(row, "play").lower_ascii().replace(" ", "_").replace("'", "").replace("’", "")
+  row.cell("play").lower_ascii().replace(" ", "_").replace("'", "").replace("’", "")
 }
 
 fn read_inning(row: Row) -> league.Positive {
@@ -68,7 +28,7 @@ fn read_inning(row: Row) -> league.Positive {
 }
 
 fn read_batting(row: Row) -> Side {
-  name = cell(row, "half").lower_ascii()
+  name = row.cell("half").lower_ascii()
   Side.all.first_where(side => side.half_name() == name)
     else fail BadRow { message: "`half` must be top or bottom" }
 }
@@ -78,7 +38,7 @@ fn read_outs(row: Row) -> OutsMade {
 }
 
 fn read_bases(row: Row) -> Bases {
-  plays.parse_bases(cell(row, "bases"))
+  plays.parse_bases(row.cell("bases"))
     else fail BadRow { message: "`bases` must be blank, 1, 2, 3, 12, 13, 23 or 123" }
 }
 
@@ -88,11 +48,11 @@ fn read_runs(row: Row) -> PlayRuns {
 
 fn read_call(row: Row) -> Call {
   Call {
-    inning: if cell(row, "inning").is_empty() { none } else { read_inning(row) },
-    batting: if cell(row, "half").is_empty() { none } else { read_batting(row) },
-    outs: if cell(row, "outs").is_empty() { none } else { read_outs(row) },
-    bases: if cell(row, "bases").is_empty() { none } else { read_bases(row) },
-    runs: if cell(row, "runs").is_empty() { none } else { read_runs(row) },
+    inning: if row.cell("inning").is_empty() { none } else { read_inning(row) },
+    batting: if row.cell("half").is_empty() { none } else { read_batting(row) },
+    outs: if row.cell("outs").is_empty() { none } else { read_outs(row) },
+    bases: if row.cell("bases").is_empty() { none } else { read_bases(row) },
+    runs: if row.cell("runs").is_empty() { none } else { read_runs(row) },
   }
 }
 
@@ -104,16 +64,16 @@ fn read_entry(row: Row) -> Entry {
   }
 
   players = Players {
-    batter: cell(row, "batter"),
-    runner: cell(row, "runner"),
-    pitcher: cell(row, "pitcher"),
-    fielder: cell(row, "fielder"),
+    batter: row.cell("batter"),
+    runner: row.cell("runner"),
+    pitcher: row.cell("pitcher"),
+    fielder: row.cell("fielder"),
   }
 
   Entry { half, kind, outs: read_outs(row), bases: read_bases(row), runs: read_runs(row), players }
 }
 
-fn read_teams(row: Row) -> Teams { Teams { away: cell(row, "away"), home: cell(row, "home") } }
+fn read_teams(row: Row) -> Teams { Teams { away: row.cell("away"), home: row.cell("home") } }
 
 fn Draft.add(edit self, row: Row) {
   claim @book.rules == old @book.rules
@@ -143,48 +103,8 @@ spec fn all_follow(drafts: Map<Text, Draft>, rules: Rules) -> Bool {
   every _, draft in drafts { draft.book.rules == rules }
 }
 
-// Reads the next row, and returns false if there's none. It fails at a line that isn't UTF-8.
-fn next_row(file: File, edit reader: csv.Reader) -> Bool {
-  line = file.bad_line else return reader.next()
-  has_row = reader.next() catch bad {
-    if bad.line < line { fail bad }
-    false
-  }
-
-  // A quoted cell may run over several lines.
-  if has_row and reader.line + reader.row.sum(text => text.count("\n")) < line { return true }
-  message = "this line isn't UTF-8. Save the file as CSV in UTF-8"
-  fail Problem { file: file.name, line, message }
-}
-
-// Returns the columns' names. Those that are ignored may repeat, which csv.named_reader refuses.
-fn read_header(file: File, edit reader: csv.Reader) -> List<Text> {
-  columns: List<Text> = if next_row(file, edit reader) {
-    reader.row.map(name => name.trim().lower_ascii())
-  } else {
-    []
-  }
-
-  for name in required_columns + name_columns {
-    count = columns.count(column => column == name)
-    if count == 0 and required_columns.has(name) {
-      fail Problem {
-        file: file.name,
-        line: reader.line,
-        message: "there's no column named `{name}`",
-      }
-    }
-
-    if count > 1 {
-      fail Problem { file: file.name, line: reader.line, message: "two columns are named `{name}`" }
-    }
-  }
-
-  columns
-}
-
-fn read_file(
-  file: File,
+fn add_row(
+  row: Row,
   rules: Rules,
   edit drafts: Map<Text, Draft>,
   edit problems: List<Problem>,
@@ -192,38 +112,25 @@ fn read_file(
 ) {
   proved require all_follow(drafts, rules)
   claim all_follow(drafts, rules)
-  claim if succeeds { file.bad_line is none }
 
-  // The marks go first, since one may be in a heading, in an empty row or outside a cell's quotes.
-  unmarked = without_marks(file.text)
-  var reader = csv.reader(unmarked, ',')
-  columns = read_header(file, edit reader)
-  while next_row(file, edit reader) {
-    invariant all_follow(drafts, rules)
+  id = row.cell("game")
+  if id.is_empty() {
+    has_blank_game = true
+    problems.push(row.problem("`game` is blank"))
+  }
 
-    line = reader.line
-    if reader.row.all(text => text.is_blank()) { continue }
-    if reader.row.size != columns.size { fail csv.ParseError { line, kind: :wrong_cell_count } }
-    row = Row { columns, cells: reader.row }
-    id = cell(row, "game")
-    if id.is_empty() {
-      has_blank_game = true
-      problems.push(Problem { file: file.name, line, message: "`game` is blank" })
-    }
+  // Any game may have lost that row, so no later one can be judged.
+  if has_blank_game { return }
+  edit draft = drafts.get_or_insert_by(id, () => {
+    Draft { teams: read_teams(row), book: Scorebook(rules), file: row.file, line: row.line }
+  })
 
-    // Any game may have lost that row, so no later one can be judged.
-    if has_blank_game { continue }
-    edit draft = drafts.get_or_insert_by(id, () => {
-      Draft { teams: read_teams(row), book: Scorebook(rules), file: file.name, line }
-    })
-
-    if draft.is_refused { continue }
-    draft.file = file.name
-    draft.line = line
-    draft.add(row) catch bad {
-      draft.is_refused = true
-      problems.push(Problem { file: file.name, line, message: bad.message })
-    }
+  if draft.is_refused { return }
+  draft.file = row.file
+  draft.line = row.line
+  draft.add(row) catch bad {
+    draft.is_refused = true
+    problems.push(row.problem(bad.message))
   }
 }
 
@@ -240,20 +147,12 @@ pub fn read(files: [File], rules: Rules) -> List<Game> {
   }
 
   var drafts = Map<Text, Draft>(), problems = List<Problem>(), has_blank_game = false
-  for file in files {
-    read_file(file, rules, edit drafts, edit problems, edit has_blank_game) catch e {
-      problems.push(match e {
-        Problem(problem) => problem
-        csv.ParseError(bad) => Problem {
-          file: file.name,
-          line: bad.line,
-          message: "{bad.kind.message()}",
-        }
-      })
-
-      // The rest of this file is unknown, so a game that looks unfinished may not be.
-      fail Unreadable { problems }
-    }
+  sheets.each_row(files, row => {
+    add_row(row, rules, edit drafts, edit problems, edit has_blank_game)
+  }) catch stop {
+    // The rest is unknown, so a game that looks unfinished may not be.
+    problems.push(stop)
+    fail Unreadable { problems }
   }
 
   // A row with a blank `game` may be the end of any game that looks unfinished.

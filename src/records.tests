@@ -1,3 +1,4 @@
+import csv
 import ./sandlot
 import ./scorer
 

@@ -2,6 +2,7 @@
 import ./games { Game }
 import ./league { Rules }
 import ./records
+import ./sheets
 
 // The header row of the columns that are required, and of those with all four names as well.
 pub const header = "game,away,home,inning,half,play,outs,bases,runs"
@@ -58,7 +59,7 @@ pub fn not_utf8(text: Str) -> List<u8> { text.bytes.replace("~", [0xe9]) }
 // Reads these texts as the files a.csv, b.csv and so on.
 pub fn read_all(texts: [Str], rules: Rules) -> List<Game> {
   files = List.filled_by(texts.size, index => {
-    records.File { name: "{Char('a' + u8(index))}.csv", text: texts[index] }
+    sheets.File { name: "{Char('a' + u8(index))}.csv", text: texts[index] }
   })
 
   records.read(files, rules)
