@@ -1,18 +1,29 @@
 // Judges the rows of the play records, to get every game or else a list of problems.
+//
+// So that a scorer can mend them all at once, the list has the first problem of each game, and then
+// each game that isn't over. But that needs every row. Once one is lost, by a blank `game` or where
+// reading stops (see sheets.stet), only lost rows are added to the list.
 import unicode
 import ./games { Call, Entry, Game, Players, Refusal, Scorebook, Teams }
 import ./league { HalfInning, Rules, Side }
 import ./plays { Bases, Kind, OutsMade, PlayRuns }
 import ./sheets { File, Problem, Row }
 
-// Has the first problem in each game, as far as the records can be followed, so that a scorer can
-// mend them all at once.
 pub data Unreadable { problems: List<Problem> }
 
 data BadRow { message: Text }
 
 // A game's rows so far. `file` and `line` say where the latest was.
 type Draft { teams: Teams, book: Scorebook, file: Text, line: Int, is_refused: Bool = false }
+
+// All that's known from the rows so far. `drafts` has the games by their ids.
+type Reading {
+  rules: Rules,
+  drafts: Map<Text, Draft> = Map(),
+  problems: List<Problem> = [],
+  has_lost_row: Bool = false,
+}
+  claim every _, draft in @drafts { draft.book.rules == @rules }
 
 fn number(row: Row, column: Str) -> Int {
   row.cell(column).parse_digits(10) else fail BadRow { message: "`{column}` must be a number" }
@@ -99,30 +110,22 @@ fn Draft.add(edit self, row: Row) {
   }
 }
 
-spec fn all_follow(drafts: Map<Text, Draft>, rules: Rules) -> Bool {
-  every _, draft in drafts { draft.book.rules == rules }
+// Lists a row that can't be matched to its game. Any game may have lost it, so a later row that
+// looks wrong may be right, and a game that looks unfinished may be over.
+fn Reading.lose_row(edit self, take problem: Problem) {
+  @problems.push(problem)
+  @has_lost_row = true
 }
 
-fn add_row(
-  row: Row,
-  rules: Rules,
-  edit drafts: Map<Text, Draft>,
-  edit problems: List<Problem>,
-  edit has_blank_game: Bool,
-) {
-  proved require all_follow(drafts, rules)
-  claim all_follow(drafts, rules)
+fn Reading.add(edit self, row: Row) {
+  claim @rules == old @rules
 
   id = row.cell("game")
-  if id.is_empty() {
-    has_blank_game = true
-    problems.push(row.problem("`game` is blank"))
-  }
+  if id.is_empty() { @lose_row(row.problem("`game` is blank")) }
+  if @has_lost_row { return }
 
-  // Any game may have lost that row, so no later one can be judged.
-  if has_blank_game { return }
-  edit draft = drafts.get_or_insert_by(id, () => {
-    Draft { teams: read_teams(row), book: Scorebook(rules), file: row.file, line: row.line }
+  edit draft = @drafts.get_or_insert_by(id, () => {
+    Draft { teams: read_teams(row), book: Scorebook(@rules), file: row.file, line: row.line }
   })
 
   if draft.is_refused { return }
@@ -130,8 +133,31 @@ fn add_row(
   draft.line = row.line
   draft.add(row) catch bad {
     draft.is_refused = true
-    problems.push(row.problem(bad.message))
+    @problems.push(row.problem(bad.message))
   }
+}
+
+fn Reading.finish(take self) -> List<Game> {
+  claim if succeeds {
+    not old @has_lost_row and every game in result { game.rules == old @rules }
+  }
+
+  var problems = take @problems
+  if @has_lost_row { fail Unreadable { problems } }
+
+  var season = List<Game>()
+  for id, draft in take @drafts {
+    if draft.is_refused { continue }
+    game = (take draft.book).finish(id, draft.teams) catch why {
+      problems.push(Problem { file: draft.file, line: draft.line, message: why.message() })
+      continue
+    }
+
+    season.push(game)
+  }
+
+  if not problems.is_empty() { fail Unreadable { problems } }
+  season
 }
 
 // Returns every game, in the order of their first rows, or fails if any of them can't be right.
@@ -146,29 +172,7 @@ pub fn read(files: [File], rules: Rules) -> List<Game> {
     every file in files { file.bad_line is none }
   }
 
-  var drafts = Map<Text, Draft>(), problems = List<Problem>(), has_blank_game = false
-  sheets.each_row(files, row => {
-    add_row(row, rules, edit drafts, edit problems, edit has_blank_game)
-  }) catch stop {
-    // The rest is unknown, so a game that looks unfinished may not be.
-    problems.push(stop)
-    fail Unreadable { problems }
-  }
-
-  // A row with a blank `game` may be the end of any game that looks unfinished.
-  if has_blank_game { fail Unreadable { problems } }
-
-  var season = List<Game>()
-  for id, draft in take drafts {
-    if draft.is_refused { continue }
-    game = (take draft.book).finish(id, draft.teams) catch why {
-      problems.push(Problem { file: draft.file, line: draft.line, message: why.message() })
-      continue
-    }
-
-    season.push(game)
-  }
-
-  if not problems.is_empty() { fail Unreadable { problems } }
-  season
+  var reading = Reading { rules }
+  sheets.each_row(files, row => reading.add(row)) catch stop { reading.lose_row(stop) }
+  reading.finish()
 }
