@@ -67,9 +67,9 @@ fn read_call(row: Row) -> Call {
   }
 }
 
-fn read_entry(row: Row) -> Entry {
+fn read_entry(row: Row, play: Str) -> Entry {
   half = HalfInning { inning: read_inning(row), batting: read_batting(row) }
-  kind = Kind.from_name(play_name(row)) else {
+  kind = Kind.from_name(play) else {
     known = Kind.all.map(each_kind => each_kind.name).join(", ")
     fail BadRow { message: "`play` must be one of {known}, last_inning or called" }
   }
@@ -99,11 +99,12 @@ fn Draft.add(edit self, row: Row) {
     fail BadRow { message: "`away` and `home` must name two different teams" }
   }
 
+  play = play_name(row)
   {
-    match play_name(row) {
+    match play {
       "called" => @book.call(read_call(row))
       "last_inning" => @book.announce(read_call(row))
-      else => @book.add(read_entry(row))
+      else => @book.add(read_entry(row, play))
     }
   } catch Refusal(why) {
     fail BadRow { message: why.message() }

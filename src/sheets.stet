@@ -47,9 +47,15 @@ pub fn open_all<T, E>(paths: [T], open: fn(T) -> File fails E) -> List<File> {
   files
 }
 
-// Drops the invisible direction marks that come with pasted text.
+// The invisible direction marks that come with pasted text.
+const marks: [Char; 3] = ['\u{200e}', '\u{200f}', '\u{61c}']
+
+fn has_mark(text: Str) -> Bool {
+  not text.bytes.is_ascii() and text.chars.any(c => marks.has(c))
+}
+
 fn without_marks(text: Str) -> Text {
-  text.replace("\u{200e}", "").replace("\u{200f}", "").replace("\u{61c}", "")
+  text.replace("{marks[0]}", "").replace("{marks[1]}", "").replace("{marks[2]}", "")
 }
 
 fn single_spaced(text: Str) -> Text { unicode.words(text).join(" ") }
@@ -57,8 +63,8 @@ fn single_spaced(text: Str) -> Text { unicode.words(text).join(" ") }
 // Returns what a cell with this text reads as: it has no direction marks, no spaces at either end,
 // and one plain space for any run of them. A typed name is read this way too, so that it matches.
 pub fn as_cell(text: Str) -> Text {
-  // Most cells are ASCII, and so can't have a mark.
-  if text.bytes.is_ascii() { single_spaced(text) } else { single_spaced(without_marks(text)) }
+  // This runs for every cell, so it looks before it makes a copy.
+  if has_mark(text) { single_spaced(without_marks(text)) } else { single_spaced(text) }
 }
 
 // `line` is where the row starts in its file.
