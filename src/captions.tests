@@ -42,14 +42,14 @@ test "a play that ends the game says how" {
 }
 
 test "an announcement says if it lifts a cap that the inning would have had, or ends the game" {
-  open = league.Rules { ..youth_rules, uncapped_if_announced: true }
+  uncapped = league.Rules { ..youth_rules, uncapped_if_announced: true }
   (rules, inning, batting, home, more) = each(
-    (open, 5, Side.away, 4, " There's no run cap."),
-    (open, 6, Side.away, 4, ""),
-    (open, 5, Side.home, 3, ""),
-    (open, 5, Side.home, 4, " That's the game."),
+    (uncapped, 5, Side.away, 4, " There's no run cap."),
+    (uncapped, 6, Side.away, 4, ""),
+    (uncapped, 5, Side.home, 3, ""),
+    (uncapped, 5, Side.home, 4, " That's the game."),
     (youth_rules, 5, Side.away, 4, ""),
-    (league.Rules { ..open, run_cap: none }, 5, Side.away, 4, ""),
+    (league.Rules { ..uncapped, run_cap: none }, 5, Side.away, 4, ""),
   )
 
   half = HalfInning { inning, batting }
@@ -114,8 +114,7 @@ test "the largest swings come first, and a play that changes nothing gets no cap
 }
 
 test "both teams' charts get the same captions, on the largest swings" (seed: u64) {
-  season =
-    sandlot.season(seed, 1, style: each(sandlot.Style { time_limit: 0.3 }, sandlot.hurried)).games
+  season = sandlot.season(seed, 1, style: each(sandlot.often_called, sandlot.hurried)).games
   league_odds = odds_for(season)
   steps = story.line(season[0], league_odds, :home)
   captions = choose(steps, :home)

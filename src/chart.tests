@@ -14,7 +14,7 @@ fn chart_of(season: [Game], side: Side, rules: league.Rules = youth_rules) -> (T
 }
 
 test "the drawn line has every step, and ends at the final score's result" (seed: u64, side: Side) {
-  style = each(sandlot.Style { time_limit: 0.3 }, sandlot.hurried)
+  style = each(sandlot.often_called, sandlot.hurried)
   season = sandlot.season(seed, 1, style: style)
   (svg, steps) = chart_of(season.games, side)
   (away, home) = season.finals[0]
@@ -55,7 +55,7 @@ test "the axis is evenly labeled, and the shading is in the color of the team th
 }
 
 test "every inning that was played is labeled, and every other one is shaded" (seed: u64) {
-  season = sandlot.season(seed, 1, style: sandlot.Style { time_limit: 0.3 }).games
+  season = sandlot.season(seed, 1, style: sandlot.often_called).games
   svg = chart_of(season, :home).0
   played = season[0].last_half().inning
   for inning in 1..=8 {
@@ -71,7 +71,7 @@ test "either team's chart has the line score that a separate umpire kept" (
   side: Side,
 ) {
   rules = small.rules()
-  style = each(sandlot.Style { time_limit: 0.3 }, sandlot.hurried)
+  style = each(sandlot.often_called, sandlot.hurried)
   season = sandlot.season(seed, 1, rules, style)
   (svg, steps) = chart_of(season.games, side, rules)
   kept = season.line_scores[0]
@@ -116,7 +116,7 @@ test "each card has the charted team's chances and score, and its swing's rank" 
   side: Side,
 ) {
   rules = small.rules()
-  style = each(sandlot.Style { time_limit: 0.3 }, sandlot.hurried)
+  style = each(sandlot.often_called, sandlot.hurried)
   (svg, steps) = chart_of(sandlot.season(seed, 1, rules, style).games, side, rules)
   jumps = jump_xs(svg)
   sizes = steps.map(step => (step.after - step.before).abs())
@@ -252,7 +252,7 @@ test "just the announced games have a mark, at the announcement and clear of oth
   side: Side,
 ) {
   rules = small.rules()
-  style = sandlot.Style { time_limit: 0.3, announces_early: 0.3, announces_late: 0.03 }
+  style = sandlot.Style { calls: 0.3, announces_early: 0.3, announces_late: 0.03 }
   (svg, steps) = chart_of(sandlot.season(seed, 1, rules, style).games, side, rules)
   match steps.find_where(step => step.cause is :announced(_)) {
     some(index) => expect_mark(svg, index)

@@ -17,9 +17,9 @@ pub data Entry {
   players: Players = Players {},
 }
 
-// Where a scorer says that the umpire called a game, or announced its last inning. Any of it may be
-// left out.
-pub data Call {
+// A call or an announcement as a scorer writes it, which is just where the game stood. Any of that
+// may be left out.
+pub data UmpireEntry {
   inning: league.Positive? = none,
   batting: Side? = none,
   outs: OutsMade? = none,
@@ -27,7 +27,7 @@ pub data Call {
   runs: PlayRuns? = none,
 }
 
-fn Call.fits(self, half: HalfInning, outs: Int, bases: Bases) -> Bool {
+fn UmpireEntry.fits(self, half: HalfInning, outs: Int, bases: Bases) -> Bool {
   (@inning is none or @inning == half.inning)
     and (@batting is none or @batting == half.batting)
     and (@outs is none or @outs == outs)
@@ -267,13 +267,13 @@ pub fn Scorebook.add(edit self, entry: Entry) {
 }
 
 // Makes the inning of the next play the game's last, as an umpire does when time runs short.
-pub fn Scorebook.announce(edit self, call: Call = Call {}) {
+pub fn Scorebook.announce(edit self, entry: UmpireEntry = UmpireEntry {}) {
   // It's accepted just when the game is under way with no announcement, and it fits the next play.
   claim succeeds
     == (old @next is :same_half(now) | :next_half(now)
       and not (old @plays).is_empty()
       and now.announced == :no
-      and call.fits(now.half, now.diamond.outs, now.diamond.bases))
+      and entry.fits(now.half, now.diamond.outs, now.diamond.bases))
 
   // It takes back no run and changes no play, and one that's refused leaves no trace.
   spec last = (old @plays).size - 1
@@ -290,7 +290,7 @@ pub fn Scorebook.announce(edit self, call: Call = Call {}) {
   now = @situation()
   if @plays.is_empty() { fail Refusal.announced_too_soon }
   if now.announced != :no { fail Refusal.announced_twice }
-  if not call.fits(now.half, now.diamond.outs, now.diamond.bases) {
+  if not entry.fits(now.half, now.diamond.outs, now.diamond.bases) {
     fail Refusal.announced_elsewhere(now.half)
   }
 
@@ -300,13 +300,13 @@ pub fn Scorebook.announce(edit self, call: Call = Call {}) {
 }
 
 // Ends the game as it stands, as an umpire does for time, rain or darkness.
-pub fn Scorebook.call(edit self, call: Call = Call {}) {
+pub fn Scorebook.call(edit self, entry: UmpireEntry = UmpireEntry {}) {
   now = @situation()
   last = @plays.last() else fail Refusal.not_started
 
   // Between half-innings, a scorer may write either the one that ended or the one that was next.
-  if not call.fits(last.before.half, last.before.diamond.outs + last.move.outs, last.move.bases)
-      and not call.fits(now.half, now.diamond.outs, now.diamond.bases) {
+  if not entry.fits(last.before.half, last.before.diamond.outs + last.move.outs, last.move.bases)
+      and not entry.fits(now.half, now.diamond.outs, now.diamond.bases) {
     fail Refusal.called_elsewhere(last.before.half)
   }
 

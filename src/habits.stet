@@ -17,9 +17,9 @@ const borrowed_games = 5
 pub type Weights = Map<Move, F64>
 
 // For each inning, the chance that a game is called after it, and that it's announced as the last.
-data TimeLimits { calls: Map<Int, F64>, announcements: Map<Int, F64> }
+data Umpiring { calls: Map<Int, F64>, announcements: Map<Int, F64> }
 
-pub type Habits { chances: Map<Diamond, Weights>, time_limits: TimeLimits }
+pub type Habits { chances: Map<Diamond, Weights>, umpiring: Umpiring }
 
 data Sighting { diamond: Diamond, kind: Kind, move: Move }
 
@@ -29,28 +29,28 @@ pub fn Habits.next_moves(self, diamond: Diamond) -> read Weights {
 }
 
 // Returns the chance that a game which is still in doubt is called after this inning.
-pub fn Habits.call_chance(self, inning: Int) -> F64 { @time_limits.calls.get(inning) else 0.0 }
+pub fn Habits.call_chance(self, inning: Int) -> F64 { @umpiring.calls.get(inning) else 0.0 }
 
 // Returns the chance that this inning, if it's reached, is announced as the last before it starts.
 pub fn Habits.announcement_chance(self, inning: Int) -> F64 {
-  @time_limits.announcements.get(inning) else 0.0
+  @umpiring.announcements.get(inning) else 0.0
 }
 
 // Says whether the rules would have the game go on after this play, with its result still in doubt.
-fn is_open_after(game: Game, play: Play) -> Bool {
+fn is_in_doubt_after(game: Game, play: Play) -> Bool {
   play.next is :same_half(now) | :next_half(now) and not game.rules.is_out_of_reach(now)
 }
 
 // A game that's called or announced during an inning counts as called after it. One that's out of
 // reach doesn't count either way, since a league may stop those and still play every close game
 // out.
-fn learn_time_limits(season: [Game]) -> TimeLimits {
+fn learn_umpiring(season: [Game]) -> Umpiring {
   var calls = Map<Int, Int>(), went_on = Map<Int, Int>(), announced = Map<Int, Int>()
   for game in season {
     for index, play in game.plays {
       inning = play.before.half.inning
       if play.announcement is some(made) {
-        if is_open_after(game, play) {
+        if is_in_doubt_after(game, play) {
           if made.half.inning > inning {
             went_on.increment(inning)
             announced.increment(made.half.inning)
@@ -63,16 +63,16 @@ fn learn_time_limits(season: [Game]) -> TimeLimits {
       }
 
       if game.plays.get(index + 1) is some(following) {
-        if following.before.half.inning > inning and is_open_after(game, play) {
+        if following.before.half.inning > inning and is_in_doubt_after(game, play) {
           went_on.increment(inning)
         }
-      } else if is_open_after(game, play) {
+      } else if is_in_doubt_after(game, play) {
         calls.increment(inning)
       }
     }
   }
 
-  TimeLimits {
+  Umpiring {
     calls: Map.of_pairs(calls.map((inning, called) => {
       (inning, F64(called) / F64(called + (went_on.get(inning) else 0) + borrowed_games))
     })),
@@ -145,5 +145,5 @@ pub fn learn(season: [Game]) -> Habits {
   }
 
   chances = Map.of(plays.all_diamonds(), diamond => (diamond, learn_diamond(diamond, sightings)))
-  Habits { chances, time_limits: learn_time_limits(season) }
+  Habits { chances, umpiring: learn_umpiring(season) }
 }

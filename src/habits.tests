@@ -97,18 +97,18 @@ test "every situation gets possible moves whose chances add up to 1" (seed: u64,
   }
 }
 
-test "a time limit is learned from the games that were called" {
-  habits = learn(sandlot.season(1, 400, style: sandlot.Style { time_limit: 0.4 }).games)
+test "the chance of a call is learned from the games that were called" {
+  habits = learn(sandlot.season(1, 400, style: sandlot.Style { calls: 0.4 }).games)
   expect habits.call_chance(3) == 0.0
   expect 0.33 < habits.call_chance(4) < 0.47
 
   // The only game is called after the 4th.
-  expect learn(sandlot.season(1, 1, style: sandlot.Style { time_limit: 1.0 }).games).call_chance(4)
+  expect learn(sandlot.season(1, 1, style: sandlot.Style { calls: 1.0 }).games).call_chance(4)
     == 1.0 / 6.0
 }
 
 // Plays on with a home run for every batter of the team that's behind, and an out for the other's.
-fn is_still_open(rules: Rules, now: Situation) -> Bool {
+fn is_still_in_doubt(rules: Rules, now: Situation) -> Bool {
   lead = now.score.home - now.score.away
   if lead == 0 { return true }
   (kind, move) = if (now.half.batting == :home) == (lead < 0) {
@@ -118,7 +118,7 @@ fn is_still_open(rules: Rules, now: Situation) -> Bool {
   }
 
   match rules.after(now, kind, move) {
-    (_, :same_half(later) | :next_half(later)) => is_still_open(rules, later)
+    (_, :same_half(later) | :next_half(later)) => is_still_in_doubt(rules, later)
     (score, :over(_)) => score.home == score.away
   }
 }
@@ -148,8 +148,8 @@ test "a call is learned from just when the game could still have been won or tie
   rules = small.rules()
   game = sandlot.season(seed, 1, rules).games[0]
   for count in 1..game.plays.size {
-    is_learned = not learn_time_limits([called_after(game, count, rules)]).calls.is_empty()
-    expect (count, is_learned) == (count, is_still_open(rules, game.plays[count].before))
+    is_learned = not learn_umpiring([called_after(game, count, rules)]).calls.is_empty()
+    expect (count, is_learned) == (count, is_still_in_doubt(rules, game.plays[count].before))
   }
 }
 
@@ -158,15 +158,15 @@ test "it changes no chance of a call whether a league plays out its hopeless gam
   small: sandlot.SmallRules,
 ) {
   rules = Rules { ..small.rules(), innings: 7 }  // Time runs out only after the 4th.
-  season = sandlot.season(seed, 12, rules, sandlot.Style { time_limit: 0.3 }).games
+  season = sandlot.season(seed, 12, rules, sandlot.often_called).games
   stopped = season.map(game => {
-    match game.plays.find_where(play => not is_still_open(rules, play.before)) {
+    match game.plays.find_where(play => not is_still_in_doubt(rules, play.before)) {
       some(count) => called_after(game, count, rules)
       none => game
     }
   })
 
-  expect learn_time_limits(stopped) == learn_time_limits(season)
+  expect learn_umpiring(stopped) == learn_umpiring(season)
 }
 
 test "announcements are learned from the games that went on to each inning" {
@@ -192,17 +192,19 @@ test "calls and announcements are learned just as the league's games had them" (
   habits = learn(season)
 
   // Each game's plays as far as any announcement, and whether there was one.
-  openings = season.map(game => match game.plays.find_where(play => play.announcement is not none) {
-    some(index) => (copy game.plays[..index + 1], true)
-    none => (game.plays, false)
-  })
+  until_announced = season.map(
+    game => match game.plays.find_where(play => play.announcement is not none) {
+      some(index) => (copy game.plays[..index + 1], true)
+      none => (game.plays, false)
+    }
+  )
 
   for inning in 1..=9 {
     var called = 0, went_on = 0, announced = 0
-    for (played, is_announced) in openings {
+    for (played, is_announced) in until_announced {
       index = played.find_last_where(play => play.before.half.inning == inning) else continue
       :same_half(now) | :next_half(now) = played[index].next else continue
-      if not is_still_open(rules, now) { continue }
+      if not is_still_in_doubt(rules, now) { continue }
       if index < played.size - 1 {
         went_on += 1
       } else if is_announced and now.half.inning > inning {
@@ -229,5 +231,5 @@ test "a game that's announced during an inning is learned as if it were called a
     none => game
   })
 
-  expect learn_time_limits(stopped) == learn_time_limits(season)
+  expect learn_umpiring(stopped) == learn_umpiring(season)
 }

@@ -80,8 +80,9 @@ pub data Situation {
   announced: Announced = :no,
 }
 
-// Only an umpire calls a game. The other endings follow from the rules, and an announced inning's
-// is `time_limit` unless it's a walk-off.
+// An umpire can cut a game short in two ways. A call stops it on the spot, and its ending is
+// `called`. An announcement makes an inning the last, and the ending is then `time_limit`, unless
+// there's a walk-off or a call. The other endings follow from the rules alone.
 pub type Ending = played_out | walk_off | mercy | time_limit | called
 
 pub type Next = same_half(Situation) | next_half(Situation) | over(Ending)
@@ -226,10 +227,10 @@ pub fn Rules.after(self, now: Situation, kind: Kind, move: Move) -> (Score, Next
   }
 
   // No team bats on after its third out, or once it has reached a cap that nothing has lifted.
-  spec is_open = @uncapped_if_announced and now.announced == :before_inning
+  spec is_uncapped = @uncapped_if_announced and now.announced == :before_inning
   claim if result.1 is :same_half(later) {
     now.diamond.outs + move.outs < 3
-      and if @run_cap is some(cap) and @uncapped_from is none and not is_open {
+      and if @run_cap is some(cap) and @uncapped_from is none and not is_uncapped {
         later.half_runs < cap
       }
   }

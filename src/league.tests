@@ -31,7 +31,7 @@ test "the cap ends a half-inning, and runs past it don't count" {
   expect next == :next_half(youth_rules.opening(HalfInning { inning: 2, batting: :home }, score))
 }
 
-test "an open inning has no cap" {
+test "an uncapped inning has no cap" {
   (score, next) = youth_rules.after(loaded(6, :away, 3, 0, half_runs: 3), :home_run, grand_slam)
   expect score.away == 7
   expect next is :same_half(now) and now.half_runs == 7

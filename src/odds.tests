@@ -77,10 +77,11 @@ test "the chances match a model that follows every play forward" {
     Rules { innings: 1, run_cap: 1, uncapped_if_announced: true, extra_innings_bases: "2" },
   )
 
-  style = each(
-    sandlot.Style { time_limit: 0.3 },
-    sandlot.Style { time_limit: 0.3, announces_early: 0.3, announces_late: 0.02 },
-  )
+  style = each(sandlot.often_called, sandlot.Style {
+    calls: 0.3,
+    announces_early: 0.3,
+    announces_late: 0.02,
+  })
 
   season = sandlot.season(7, 12, rules, style).games
   learned = habits.learn(season)
@@ -129,7 +130,7 @@ test "extreme habits give every situation a chance that's in range" {
   }
 }
 
-test "a deficit beyond the cap is hopeless, unless the last inning is open" {
+test "a deficit beyond the cap is hopeless, unless the last inning is uncapped" {
   season = sandlot.season(1, 10).games
   capped = odds_for(season, Rules { ..youth_rules, uncapped_from: none })
   expect capped.at(opening_at(6, :home, 6, 0)) == 0
@@ -138,14 +139,14 @@ test "a deficit beyond the cap is hopeless, unless the last inning is open" {
   expect capped.at(opening_at(1, :home, 100_000, 0)) == 0
 }
 
-test "the hope of an open inning keeps a team alive that the cap would have beaten" {
+test "the hope of an uncapped inning keeps a team alive that the cap would have beaten" {
   capped = Rules { innings: 4, run_cap: 2 }
-  open = Rules { ..capped, uncapped_if_announced: true }
+  uncapped = Rules { ..capped, uncapped_if_announced: true }
   style = sandlot.Style { announces_early: 0.3 }
   nine_down = opening_at(2, :home, 9, 0)
-  expect odds_for(sandlot.season(1, 20, open, style).games, open).at(nine_down) > 0
+  expect odds_for(sandlot.season(1, 20, uncapped, style).games, uncapped).at(nine_down) > 0
   expect odds_for(sandlot.season(1, 20, capped, style).games, capped).at(nine_down) == 0
-  expect odds_for(sandlot.season(1, 20, open).games, open).at(nine_down) == 0
+  expect odds_for(sandlot.season(1, 20, uncapped).games, uncapped).at(nine_down) == 0
 }
 
 // Every situation borrows a little of the fluke, so its effect adds up over a rally.
@@ -178,7 +179,7 @@ test "teams win other games about as often as the chances say" {
   set_time_limit(120s)
   (rules, style) = each(
     (youth_rules, sandlot.Style {}),
-    (youth_rules, sandlot.Style { time_limit: 0.5 }),
+    (youth_rules, sandlot.Style { calls: 0.5 }),
     (Rules { ..youth_rules, uncapped_if_announced: true }, sandlot.hurried),
   )
 

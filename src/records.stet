@@ -4,7 +4,7 @@
 // each game that isn't over. But that needs every row. Once one is lost, by a blank `game` or where
 // reading stops (see sheets.stet), only lost rows are added to the list.
 import unicode
-import ./games { Call, Entry, Game, Players, Refusal, Scorebook, Teams }
+import ./games { Entry, Game, Players, Refusal, Scorebook, Teams, UmpireEntry }
 import ./league { HalfInning, Rules, Side }
 import ./plays { Bases, Kind, OutsMade, PlayRuns }
 import ./sheets { File, Problem, Row }
@@ -57,8 +57,8 @@ fn read_runs(row: Row) -> PlayRuns {
   PlayRuns.of(number(row, "runs")) else fail BadRow { message: "`runs` must be 0 to 4" }
 }
 
-fn read_call(row: Row) -> Call {
-  Call {
+fn read_umpire_entry(row: Row) -> UmpireEntry {
+  UmpireEntry {
     inning: if row.cell("inning").is_empty() { none } else { read_inning(row) },
     batting: if row.cell("half").is_empty() { none } else { read_batting(row) },
     outs: if row.cell("outs").is_empty() { none } else { read_outs(row) },
@@ -102,8 +102,8 @@ fn Draft.add(edit self, row: Row) {
   play = play_name(row)
   {
     match play {
-      "called" => @book.call(read_call(row))
-      "last_inning" => @book.announce(read_call(row))
+      "called" => @book.call(read_umpire_entry(row))
+      "last_inning" => @book.announce(read_umpire_entry(row))
       else => @book.add(read_entry(row, play))
     }
   } catch Refusal(why) {

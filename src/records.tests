@@ -171,7 +171,7 @@ test "a game is refused if any half-inning's last play is lost or repeated" (
 
 // A game that's read without a problem has ended each half-inning just where the other umpire did.
 test "games end as an independent umpire ends them" (seed: u64, small: sandlot.SmallRules) {
-  style = each(sandlot.Style { time_limit: 0.2 }, sandlot.hurried)
+  style = each(sandlot.Style { calls: 0.2 }, sandlot.hurried)
   season = sandlot.season(seed, 4, small.rules(), style)
   expect season.games.map(game => (Int(game.score.away), Int(game.score.home))) == season.finals
 }

@@ -14,18 +14,19 @@ pub const youth_rules = Rules {
   extra_innings_bases: "2",
 }
 
-// The chance of a walk in a turn at bat, and of running out of time after the 4th or a later
-// inning. The others are of announcing the last inning before one starts, and before any other
-// play.
+// The chances of a walk in a turn at bat, of a call after the 4th or a later inning, and of
+// announcing the last inning: early, before one starts, or late, before any other play.
 pub data Style {
   walks: F64 = 0.2,
-  time_limit: F64 = 0.0,
+  calls: F64 = 0.0,
   announces_early: F64 = 0.0,
   announces_late: F64 = 0.0,
 }
 
+pub const often_called = Style { calls: 0.3 }
+
 // A league whose games end in every way that there is.
-pub const hurried = Style { time_limit: 0.3, announces_early: 0.15, announces_late: 0.01 }
+pub const hurried = Style { calls: 0.3, announces_early: 0.15, announces_late: 0.01 }
 
 // `games` are what the program makes of `csv`, and the rest is what this umpire made of the same
 // plays. `finals` has each game's away and home runs, and `line_scores` each team's in every
@@ -214,7 +215,7 @@ fn Match.play(edit self, edit rng: random.Rng, rules: Rules, style: Style) {
       @is_uncapped = rules.uncapped_if_announced
     }
 
-    if inning > 4 and rng.chance(style.time_limit) { return @write(",,called,,,,,,,") }
+    if inning > 4 and rng.chance(style.calls) { return @write(",,called,,,,,,,") }
     @play_half(edit rng, inning, 0, rules, style)
     @play_half(edit rng, inning, 1, rules, style)
     if @is_announced or @has_won(0, inning, rules) or @has_won(1, inning, rules) { return }

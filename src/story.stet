@@ -5,7 +5,7 @@ import ./games { Game, Play }
 import ./league { Announcement, HalfInning, Score, Side }
 import ./odds { Chance, Odds, certain }
 
-// In a league that often runs out of time, it's news when a game is `continued` for another inning.
+// Where games are often called or announced, it's news when one is `continued` for another inning.
 pub type Cause = play(Play) | continued | announced(Announcement) | called
 
 // `score` is as it stood after the step.

@@ -7,7 +7,7 @@ test "both teams' lines run unbroken from even to the result" (
   small: sandlot.SmallRules,
 ) {
   rules = small.rules()
-  style = each(sandlot.Style { time_limit: 0.3 }, sandlot.hurried)
+  style = each(sandlot.often_called, sandlot.hurried)
   season = sandlot.season(seed, 3, rules, style)
   league_odds = odds_for(season.games, rules)
   for number, (away_runs, home_runs) in season.finals {
@@ -38,7 +38,7 @@ test "a game that's still going is never shown as decided" {
 }
 
 test "having time for another inning helps the team that's behind" {
-  season = sandlot.season(1, 20, style: sandlot.Style { time_limit: 0.5 }).games
+  season = sandlot.season(1, 20, style: sandlot.Style { calls: 0.5 }).games
   league_odds = odds_for(season)
   steps =
     season.flat_map(game => line(game, league_odds, :home)).filter(step => step.cause is :continued)

@@ -105,8 +105,7 @@ test "a called game has a winning play, and a steal is its runner's" with scenar
   })
 }
 
-test "a run past the cap takes no lead, and a game that's out of time has a winning play"
-    with scenarios {
+test "a run past the cap takes no lead, and an announced game has a winning play" with scenarios {
   with_tool(() => {
     write_league(`{"innings": 3, "run_cap": 2}`, [
       [
