@@ -17,6 +17,7 @@ const borrowed_games = 5
 pub type Weights = Map<Move, F64>
 
 // For each inning, the chance that a game is called after it, and that it's announced as the last.
+// An inning for which that has never happened is left out.
 data Umpiring { calls: Map<Int, F64>, announcements: Map<Int, F64> }
 
 pub type Habits { chances: Map<Diamond, Weights>, umpiring: Umpiring }
@@ -41,46 +42,62 @@ fn is_in_doubt_after(game: Game, play: Play) -> Bool {
   play.next is :same_half(now) | :next_half(now) and not game.rules.is_out_of_reach(now)
 }
 
-// A game that's called or announced during an inning counts as called after it. One that's out of
-// reach doesn't count either way, since a league may stop those and still play every close game
-// out.
-fn learn_umpiring(season: [Game]) -> Umpiring {
-  var calls = Map<Int, Int>(), went_on = Map<Int, Int>(), announced = Map<Int, Int>()
+// What an umpire does about the inning after this one.
+type Decision = call | announce | go_on
+
+// How many games had each decision after one inning.
+data Tally { called: Int = 0, announced: Int = 0, went_on: Int = 0 }
+
+// Returns what the umpire did after the play at `index`, supposing that it didn't end the game, or
+// none if its inning simply carried on. A call or an announcement during an inning counts as a call
+// after it, since either way there's no next one.
+fn decision_after(game: Game, index: Size) -> Decision? {
+  play = game.plays[index]
+  inning = play.before.half.inning
+  if play.announcement is some(made) {
+    return if made.half.inning > inning { :announce } else { :call }
+  }
+
+  following = game.plays.get(index + 1) else return :call
+  if following.before.half.inning > inning { :go_on } else { none }
+}
+
+// Counts the decisions after each inning. A game that's out of reach doesn't count either way,
+// since a league may stop those and still play every close game out.
+fn tally_decisions(season: [Game]) -> Map<Int, Tally> {
+  var tallies = Map<Int, Tally>()
   for game in season {
     for index, play in game.plays {
-      inning = play.before.half.inning
-      if play.announcement is some(made) {
-        if is_in_doubt_after(game, play) {
-          if made.half.inning > inning {
-            went_on.increment(inning)
-            announced.increment(made.half.inning)
-          } else {
-            calls.increment(inning)
-          }
+      if decision_after(game, index) is some(decision) and is_in_doubt_after(game, play) {
+        edit tally = tallies.get_or_insert(play.before.half.inning, Tally {})
+        match decision {
+          :call => tally.called += 1
+          :announce => tally.announced += 1
+          :go_on => tally.went_on += 1
         }
-
-        break  // Nothing after an announcement counts, not even a call.
       }
 
-      if game.plays.get(index + 1) is some(following) {
-        if following.before.half.inning > inning and is_in_doubt_after(game, play) {
-          went_on.increment(inning)
-        }
-      } else if is_in_doubt_after(game, play) {
-        calls.increment(inning)
-      }
+      if play.announcement is not none { break }  // Nothing after it counts, not even a call.
     }
   }
 
-  Umpiring {
-    calls: Map.of_pairs(calls.map((inning, called) => {
-      (inning, F64(called) / F64(called + (went_on.get(inning) else 0) + borrowed_games))
-    })),
-    announcements: Map.of_pairs(announced.map((inning, count) => {
-      reached = went_on.get(inning - 1) else panic("each of them went on to it")
-      (inning, F64(count) / F64(reached + borrowed_games))
-    })),
+  tallies
+}
+
+fn learn_umpiring(season: [Game]) -> Umpiring {
+  var umpiring = Umpiring { calls: Map(), announcements: Map() }
+  for inning, tally in tally_decisions(season) {
+    reached_next = tally.announced + tally.went_on + borrowed_games
+    if tally.called > 0 {
+      umpiring.calls[inning] = F64(tally.called) / F64(tally.called + reached_next)
+    }
+
+    if tally.announced > 0 {
+      umpiring.announcements[inning + 1] = F64(tally.announced) / F64(reached_next)
+    }
   }
+
+  umpiring
 }
 
 // Adds a move that was made in some other situation.
