@@ -28,6 +28,39 @@ fn for_side(home_chance: Chance, side: Side) -> Chance {
 
 fn final_chance(score: Score) -> Chance { (1 + score.lead().sign()) * certain / 2 }
 
+// The next four functions each make one kind of step, in the home team's line.
+
+fn play_step(play: Play, odds: Odds) -> Step {
+  half = play.before.half
+  after = match play.next {
+    :same_half(now) => odds.at(now)
+    :next_half(_) => odds.at_end_of(half, play.before.announced, play.score)
+    :over(_) => final_chance(play.score)
+  }
+
+  Step { half, cause: :play(play), score: play.score, before: odds.at(play.before), after }
+}
+
+// Goes from the chance at the end of an inning to the chance before `play`, the next one's first.
+fn continued_step(play: Play, before: Chance, after: Chance) -> Step {
+  Step { half: play.before.half, cause: :continued, score: play.before.score, before, after }
+}
+
+fn announced_step(previous: Step, made: Announcement, odds: Odds) -> Step {
+  score = previous.score
+  after = match made.next {
+    :same_half(now) | :next_half(now) => odds.at(now)
+    :over(_) => final_chance(score)
+  }
+
+  Step { half: made.half, cause: :announced(made), score, before: previous.after, after }
+}
+
+fn called_step(previous: Step, score: Score) -> Step {
+  after = final_chance(score)
+  Step { half: previous.half, cause: :called, score, before: previous.after, after }
+}
+
 fn home_line(game: Game, odds: Odds) -> List<Step> {
   claim result.last() is some(last) and last.after == final_chance(game.score)
   claim is_unbroken(result)
@@ -37,67 +70,33 @@ fn home_line(game: Game, odds: Odds) -> List<Step> {
   claim announces_once(result)
   claim result[0].cause is :play(_)
 
-  var steps = List<Step>(), before = odds.at(game.plays[0].before)
+  var steps = List<Step>()
   for index, play in game.plays {
-    invariant if steps.last() is some(last) { last.after == before } else { index == 0 }
     invariant plays_in(steps) == game.plays[..index]
     invariant every step in steps { is_true_to(step, game, odds, :home) }
-    invariant resumes_play(steps)
-    invariant announces_once(steps)
+    invariant is_unbroken(steps) and resumes_play(steps) and announces_once(steps)
     invariant if index == 0 {
-      steps.is_empty() and before == odds.at(game.plays[0].before)
+      steps.is_empty()
     } else {
-      steps[0].cause is :play(_)
+      steps.size > 0 and steps[0].cause is :play(_)
     }
 
-    invariant if index > 0 and games.left_at(game.plays[index - 1]) is :over(_) {
-      before == final_chance(game.plays[index - 1].score)
+    invariant if steps.last() is some(last) {
+      previous = game.plays[index - 1]
+      last.half == latest_half(previous)
+        and if games.left_at(previous) is :over(_) { last.after == final_chance(previous.score) }
     }
 
-    half = play.before.half
-    resumed = odds.at(play.before)
-    if resumed != before {
-      steps.push(Step { half, cause: :continued, score: play.before.score, before, after: resumed })
-      before = resumed
+    played = play_step(play, odds)
+    if steps.last() is some(last) and last.after != played.before {
+      steps.push(continued_step(play, last.after, played.before))
     }
 
-    after = match play.next {
-      :same_half(now) => odds.at(now)
-      :next_half(_) => odds.at_end_of(half, play.before.announced, play.score)
-      :over(_) => final_chance(play.score)
-    }
-
-    steps.push(Step { half, cause: :play(play), score: play.score, before, after })
-    before = after
-
-    if play.announcement is some(made) {
-      announced = match made.next {
-        :same_half(now) | :next_half(now) => odds.at(now)
-        :over(_) => final_chance(play.score)
-      }
-
-      steps.push(Step {
-        half: made.half,
-        cause: :announced(made),
-        score: play.score,
-        before,
-        after: announced,
-      })
-
-      before = announced
-    }
+    steps.push(played)
+    if play.announcement is some(made) { steps.push(announced_step(played, made, odds)) }
   }
 
-  if game.ending == :called {
-    steps.push(Step {
-      half: steps[steps.size - 1].half,
-      cause: :called,
-      score: game.score,
-      before,
-      after: final_chance(game.score),
-    })
-  }
-
+  if game.ending == :called { steps.push(called_step(steps[steps.size - 1], game.score)) }
   steps
 }
 
