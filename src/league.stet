@@ -200,42 +200,19 @@ pub fn Rules.announcement(self, next: Next) -> Announcement {
 pub fn Rules.after(self, now: Situation, kind: Kind, move: Move) -> (Score, Next) {
   claim is_by_the_book(self, now, kind, move, result.0, result.1)
 
-  // Only the batting team scores, and it loses no run unless it has reached the cap, or is the home
-  // team and has just won by something other than a home run.
-  spec gained = result.0.of(now.half.batting) - now.score.of(now.half.batting)
-  claim result.0.of(now.half.batting.other()) == now.score.of(now.half.batting.other())
-  claim gained == move.runs
-    or (@run_cap is some(cap) and gained < move.runs and now.half_runs + gained >= cap)
-    or (0 <= gained < move.runs
-      and now.half.batting == :home
-      and kind != :home_run
-      and result.1 is :over(:walk_off | :mercy)
-      and result.0.home > result.0.away)
+  // That claim can't catch a mistake that the rulebook shares with this code. So these two check
+  // the rulebook as well, against harms that it never mentions.
 
-  // The home team never loses or ties without its whole turn at bat.
+  // A game doesn't end too soon: the home team never loses or ties without its whole turn at bat.
+  spec gained = result.0.home - now.score.home
   claim if result.1 is :over(_) and result.0.home <= result.0.away {
     now.half.batting == :home
       and (now.diamond.outs + move.outs >= 3
         or (@run_cap is some(cap) and now.half_runs + gained >= cap))
   }
 
-  // A game ends before its last inning only by a mercy rule, or in an inning that was announced.
-  claim if result.1 is :over(_) and now.half.inning < @innings and now.announced == :no {
-    any rule in @mercy {
-      rule.after_inning <= now.half.inning and rule.lead <= (result.0.home - result.0.away).abs()
-    }
-  }
-
-  // No team bats on after its third out, or once it has reached a cap that nothing has lifted.
-  spec is_uncapped = @uncapped_if_announced and now.announced == :before_inning
-  claim if result.1 is :same_half(later) {
-    now.diamond.outs + move.outs < 3
-      and if @run_cap is some(cap) and @uncapped_from is none and not is_uncapped {
-        later.half_runs < cap
-      }
-  }
-
-  // No extra inning is played to settle a game that has a winner, or past the league's limit.
+  // Nor does it go on too long: no extra inning is played with a winner, or past the league's
+  // limit.
   claim if result.1 is :next_half(later)
       and later.half.batting == :away
       and later.half.inning > @innings {

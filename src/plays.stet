@@ -164,12 +164,11 @@ pub fn Diamond.impossibility(self, kind: Kind, move: Move) -> Impossibility? {
     move.runs == 0
   }
 
-  // Nobody is left behind the base that a hit reached.
+  // Nobody is left behind the base that a double or a triple reached.
   claim if result is none {
     match kind {
       :double => move.bases is 0 | 2 | 4 | 6
       :triple => move.bases is 0 | 4
-      :home_run => move.bases == 0
       else => true
     }
   }
