@@ -109,13 +109,17 @@ fn score_row(frame: Frame, side: Side) -> F64 {
   frame.bottom() + if side == :away { 58.0 } else { 81.0 }
 }
 
-// Returns where the plot has to start, for this name to be whole beside it. One that has the usual
-// room may reach into the margin once it's bold, but not off the page.
+// Says whether a name stays within the margin, beside the usual plot. Its bold letters may then
+// reach into the margin, but not off the page.
+fn fits_usual_room(name: Str) -> Bool {
+  lettering.width(name, name_size) <= usual_plot_left - margin
+    and lettering.likely_fits_in_bold(name, name_size, usual_plot_left - label_gap)
+}
+
+// Returns where the plot has to start, for this name to be whole beside it.
 fn room_for(name: Str) -> F64 {
-  fits = lettering.width(name, name_size) <= usual_plot_left - margin
-    and lettering.likely_bold_width(name, name_size) <= usual_plot_left - label_gap
-  if fits { return usual_plot_left }
-  (margin + lettering.ample_bold_width(name, name_size) + label_gap).ceil()
+  if fits_usual_room(name) { return usual_plot_left }
+  (margin + lettering.width(name, name_size, :bold) + label_gap).ceil()
 }
 
 // Draws the two ends of the line score, which have the teams' names and their totals.
@@ -221,7 +225,7 @@ pub fn draw(game: Game, side: Side, steps: [Step], season: [Game]) -> Text {
   }
 
   // A long name widens the page, since the winning play has to be whole and easy to read.
-  winning_width = lettering.ample_bold_width(winning else "", winning_size)
+  winning_width = lettering.width(winning else "", winning_size, :bold)
   width = max(frame.right() + plot_right_gap, (winning_width + 2.0 * margin).ceil())
   height = frame.bottom() + footer_height
 

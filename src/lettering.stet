@@ -1,10 +1,12 @@
 // Fits text to a width. An SVG can't measure its own text, so this errs on the wide side of Arial.
+// To make room for a label, call `width` with the weight that it's drawn in.
 import unicode
 
-const bold_scale = 1.08  // No ASCII letter in Arial Bold outgrows `char_width` by more than this.
+pub type Weight = regular | bold
 
-// Returns the width in ems.
-fn char_width(c: Char) -> F64 {
+const bold_scale = 1.08  // No ASCII letter in Arial Bold outgrows `regular_ems` by more than this.
+
+fn regular_ems(c: Char) -> F64 {
   match c {
     ' ' | 'i' | 'j' | 'l' | 'f' | 't' | 'I' | '.' | ',' | '\'' | '!' => 0.31
     'm' | 'w' | 'M' | 'W' | '@' | '%' => 1.0
@@ -14,38 +16,42 @@ fn char_width(c: Char) -> F64 {
   }
 }
 
-pub fn width(text: Str, font_size: F64) -> F64 {
+// Outside ASCII, there's no telling which font will be used, so each character gets as much as an
+// emoji needs.
+fn ample_bold_ems(c: Char) -> F64 {
+  if c is ' '..='~' { bold_scale * regular_ems(c) } else { 1.3 }
+}
+
+// In bold, some letters are far broader than the rest. A character that XML forbids is drawn as
+// U+FFFD.
+fn likely_bold_ems(c: Char) -> F64 {
+  match c {
+    'æ' | 'М' | 'Ф' | 'ф' | 'Ъ' | 'ш' | 'щ' | 'ы' | 'ю' => 0.89
+    'Æ' | 'Œ' | 'œ' | 'Ŵ' | 'Ж' | 'Ш' | 'Щ' | 'Ы' | 'Ю' | 'Љ' | 'љ' | 'Њ' | 'њ' | '—' | '…' => 1.1
+    '\u{633}'..='\u{636}' | '\u{2100}'..='\u{2bff}' => 1.25  // four Arabic letters, and symbols
+    '\u{0}'..='\u{1f}' | '\u{fffd}'..='\u{ffff}' => 1.1
+    else => bold_scale * regular_ems(c)
+  }
+}
+
+fn measure(text: Str, font_size: F64, ems_of: fn(Char) -> F64) -> F64 {
   var ems = 0.0
-  for c in text.chars { ems += char_width(c) }
+  for c in text.chars { ems += ems_of(c) }
   ems * font_size
 }
 
-// Returns a close guess at the width in bold, in which some letters are far broader than the rest.
-// A character that XML forbids is drawn as U+FFFD.
-pub fn likely_bold_width(text: Str, font_size: F64) -> F64 {
-  var ems = 0.0
-  for c in text.chars {
-    ems += match c {
-      'æ' | 'М' | 'Ф' | 'ф' | 'Ъ' | 'ш' | 'щ' | 'ы' | 'ю' => 0.89
-      'Æ' | 'Œ' | 'œ' | 'Ŵ' | 'Ж' | 'Ш' | 'Щ' | 'Ы' | 'Ю' | 'Љ' | 'љ' | 'Њ' | 'њ' | '—' | '…' => 1.1
-      '\u{633}'..='\u{636}' | '\u{2100}'..='\u{2bff}' => 1.25  // four Arabic letters, and symbols
-      '\u{0}'..='\u{1f}' | '\u{fffd}'..='\u{ffff}' => 1.1
-      else => bold_scale * char_width(c)
-    }
+// Returns the room that the text needs. Bold text gets some to spare.
+pub fn width(text: Str, font_size: F64, weight: Weight = :regular) -> F64 {
+  match weight {
+    :regular => measure(text, font_size, regular_ems)
+    :bold => measure(text, font_size, ample_bold_ems)
   }
-
-  ems * font_size
 }
 
-// Returns room to spare for the text in bold. Outside ASCII, there's no telling which font will be
-// used, so each character gets as much as an emoji needs.
-pub fn ample_bold_width(text: Str, font_size: F64) -> F64 {
-  var ems = 0.0
-  for c in text.chars {
-    ems += if c is ' '..='~' { bold_scale * char_width(c) } else { 1.3 }
-  }
-
-  ems * font_size
+// Goes by a close guess, with nothing to spare. So it's only for deciding that room which is
+// already there needn't grow.
+pub fn likely_fits_in_bold(text: Str, font_size: F64, room: F64) -> Bool {
+  measure(text, font_size, likely_bold_ems) <= room
 }
 
 // Returns the font size, up to `font_size`, at which all of the text fits.
