@@ -34,7 +34,12 @@ fn largest(sizes: [Int]) -> List<Int> {
   order
 }
 
-type Role = batter | runner | pitcher | fielder
+pub table Role | is_on_batting_team: Bool {
+  batter       | true
+  runner       | true
+  pitcher      | false
+  fielder      | false
+}
 
 // Says who may be named for this kind of play, and what they did. A mistake has nobody.
 table praise(kind: Kind) -> (Role, Str)? {
@@ -93,6 +98,22 @@ fn name_of(players: Players, role: Role) -> Str {
   }
 }
 
+pub data Credit { role: Role, name: Str, deed: Str }
+
+// Returns the player who did something well on this play, if the scorer named them. This goes by
+// the record alone, whatever the play did to the chances.
+pub fn credit(play: Play) -> Credit? {
+  (role, deed) = try praise(play.kind)
+  went_well = match role {
+    :batter => true
+    :runner => play.move.outs == 0  // Otherwise this may be the runner who was out.
+    :pitcher | :fielder => play.move.outs > 0
+  }
+
+  name = name_of(play.players, role)
+  if went_well and not name.is_empty() { Credit { role, name, deed } } else { none }
+}
+
 // Returns the one player whom a caption may name, and what they did. `gain` is how much the play
 // added to the batting team's chance.
 fn hero(play: Play, gain: Int) -> (Str, Str)? {
@@ -111,19 +132,10 @@ fn hero(play: Play, gain: Int) -> (Str, Str)? {
     }
   }
 
-  (role, deed) = try praise(play.kind)
-  went_well = match role {
-    :batter => gain > 0
-    :runner => gain > 0 and play.move.outs == 0  // Otherwise this may be the runner who was out.
-    :pitcher | :fielder => gain < 0 and play.move.outs > 0
-  }
-
-  name = name_of(play.players, role)
-  if went_well and not name.is_empty() { (name, deed) } else { none }
+  Credit { role, name, deed } = try credit(play)
+  helped_own_team = if role.is_on_batting_team { gain > 0 } else { gain < 0 }
+  if helped_own_team { (name, deed) } else { none }
 }
-
-// Returns the batter or runner who may be named for a play that's known to have helped their team.
-pub fn batting_hero(play: Play) -> Str? { hero(play, gain: 1)?.0 }
 
 table runners_sentence(bases: plays.Bases) -> Str {
   0 => "Nobody on"

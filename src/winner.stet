@@ -45,6 +45,13 @@ spec fn deserving(play: Play) -> Str {
   }
 }
 
+// Returns the name to give for a winning play, or "" for none. The winners were batting, so a
+// pitcher or a fielder who made an out on it isn't named.
+fn credited_winner(play: Play) -> Str {
+  credit = captions.credit(play) else return ""
+  if credit.role.is_on_batting_team { credit.name } else { "" }
+}
+
 // `name` is empty if there's nobody to name.
 fn wording(kind: Kind, name: Str, half: HalfInning) -> Text {
   credit: Text = if name.is_empty() { "" } else { " by {printf.replace_control_chars(name)}" }
@@ -62,5 +69,5 @@ pub fn line(game: Game) -> Text? {
   }
 
   play = game.plays[try find_play(game)]
-  wording(play.kind, captions.batting_hero(play) else "", play.before.half)
+  wording(play.kind, credited_winner(play), play.before.half)
 }
