@@ -5,10 +5,10 @@ None.
 
 ## Rules that must always hold
 1. A game ends just when our league's rules say so, and no play comes after an announced inning.
-2. Every run counts up to the cap, and none past it, even on a home run. Both teams have the same cap
-   in any inning, and no counted run is taken back. There's one exception: a home team that ends the
-   game with any play but a home run wins by the least lead that ends it. That changes no result and
-   no chance. If it's the umpire's announcement that ends the game, the home team keeps its whole lead.
+2. No run past the cap counts, even on a home run, and both teams have the same cap in any inning. Except
+   on a home run, a home team that ends the game while it's batting wins by the least lead that ends it,
+   which changes no result and no chance. Every other run counts, and no counted run is taken back. So if
+   it's the umpire's announcement that ends the game, the home team keeps its whole lead.
 3. The line ends exactly at a win, a loss or a tie, and it's the one that the final score gives.
 4. The chances come from our league's plays and rules, and the two teams' chances add up to 100%.
 5. One fluke in a situation that we've seldom seen doesn't decide what that situation is worth.

@@ -201,7 +201,7 @@ pub fn Rules.after(self, now: Situation, kind: Kind, move: Move) -> (Score, Next
   claim is_by_the_book(self, now, kind, move, result.0, result.1)
 
   // That claim can't catch a mistake that the rulebook shares with this code. So these two check
-  // the rulebook as well, against harms that it never mentions.
+  // the rulebook as well, by ruling out a harm and not by restating a rule.
 
   // A game doesn't end too soon: the home team never loses or ties without its whole turn at bat.
   spec gained = result.0.home - now.score.home

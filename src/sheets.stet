@@ -1,5 +1,4 @@
-// Splits files of play records into rows and cells, and decides where reading stops. It knows
-// nothing of baseball.
+// Splits files of play records into rows and cells, and decides where reading stops.
 //
 // Reading stops for good, with a Problem, at the first of these:
 // - a line that isn't UTF-8, or isn't CSV (`next_row`)
